@@ -1,0 +1,16 @@
+# Notes
+
+## Open questions
+- **Which rules are in the catalog?** SPEC.md names four kinds and no list. README.md has the list that was chosen. A rule's own numbers have no limit, so a rival counts however large or odd they are.
+- **Does "whole numbers" include zero and negatives?** A puzzle's terms and its answer are taken to be positive. A rival may predict any whole number.
+- **Is each strand a rule of its own, to be confirmed twice?** It's taken to be. A rule that alternates between two moves gets four confirming terms, two for each move.
+- **Which rule is "simplest"?** The one that comes first in the catalog's list, which runs from easy to hard.
+- **How long is a "long agreement"?** Five terms or more, and enough to confirm the pattern that then breaks.
+
+## Rules that must always hold
+1. No question has two answers: every rule in the catalog that fits the shown terms gives the answer in the key.
+2. Every term is an exact whole number, and the key's rule really produces the shown terms and the answer.
+3. Nobody has to guess a rule: at least two shown terms confirm it, beyond those that define it.
+4. No puzzle is graded harder than the simplest rule that fits it, and that's the rule the key explains.
+5. A pattern on the bonus page really holds for as long as the page says, and really breaks there.
+6. The arithmetic on every arc in the key is right.
