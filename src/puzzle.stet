@@ -1,0 +1,86 @@
+// A puzzle with just one answer. Only this module can make one.
+import ./catalog { Rule, Term, expected, fits }
+import ./fitting { agreement, can_fit, candidates, opening_size }
+import ./grading { Grade, defining_terms, family, is_confirmed, rank }
+
+pub type Puzzle {
+  pub readonly shown: List<Term>,
+  pub readonly answer: Term,
+  pub readonly rule: Rule,
+}
+  claim is_fair(@shown, @answer, @rule)
+
+// Whether these terms make a fair question, with this answer and this rule in the key.
+pub spec fn is_fair(shown: [Term], answer: Int, rule: Rule) -> Bool {
+  shown.size >= opening_size
+    and not (shown[0] == shown[1] == shown[2])
+    and fits(rule, shown, shown.size)
+    and is_confirmed(rule, shown.size)
+    and every other: Rule {
+      if fits(other, shown, shown.size) {
+        expected(other, shown, shown.size) == answer and rank(rule) <= rank(other)
+      }
+    }
+}
+
+// Shows more and more of the sequence, until the rivals have dropped out and the simplest rule
+// that's left is confirmed. Returns none if the sequence ends first.
+pub fn Puzzle.of(sequence: [Term]) -> Puzzle? {
+  claim if result is some(puzzle) {
+    puzzle.shown + [puzzle.answer] == sequence[..puzzle.shown.size + 1]
+  }
+
+  // If any opening is fair, there's a puzzle, and it shows no more than that.
+  claim every size in opening_size..sequence.size, rule: Rule {
+    if is_fair(sequence[..size], sequence[size], rule) {
+      result is some(puzzle) and puzzle.shown.size <= size
+    }
+  }
+
+  for size in opening_size..sequence.size {
+    shown = sequence[..size]
+    answer = sequence[size]
+    if fair_rule(shown, answer) is some(rule) { return Puzzle { shown, answer, rule } }
+  }
+
+  none
+}
+
+pub fn Puzzle.grade(self) -> Grade { family(@rule).grade }
+
+// Returns the shown terms and then the answer.
+pub fn Puzzle.terms(self) -> List<Term> { @shown + [@answer] }
+
+// Returns the rule for the key, or none if these terms aren't a fair question with this answer.
+fn fair_rule(shown: [Term], answer: Term) -> Rule? {
+  claim if result is some(rule) { is_fair(shown, answer, rule) }
+  claim if result is none {
+    every rule: Rule { not is_fair(shown, answer, rule) }
+  }
+
+  if not can_fit(shown) { return none }
+  rules = fitting_rules(shown)
+  if rules.any(rule => rule.predict(shown, shown.size) != answer) { return none }
+  simplest = try rules.min_by(rule => rank(rule))
+  if is_confirmed(simplest, shown.size) { simplest } else { none }
+}
+
+fn fitting_rules(shown: [Term]) -> List<Rule> {
+  require can_fit(shown)
+  claim every rule: Rule { result.has(rule) == fits(rule, shown, shown.size) }
+
+  candidates(shown).filter(rule => agreement(rule, shown) == shown.size)
+}
+
+// What a pupil relies on, whatever `is_fair` says.
+pub proof fn no_pupil_is_wronged(puzzle: Puzzle, theirs: Rule) {
+  // A pupil who finds any rule that fits gets the key's answer, and was promised nothing harder.
+  claim if fits(theirs, puzzle.shown, puzzle.shown.size) {
+    expected(theirs, puzzle.shown, puzzle.shown.size) == puzzle.answer
+      and Int(puzzle.grade()) <= Int(family(theirs).grade)
+  }
+
+  // There's such a rule to find, with two terms to spare for checking it.
+  claim fits(puzzle.rule, puzzle.shown, puzzle.shown.size)
+  claim puzzle.shown.size >= defining_terms(puzzle.rule) + 2
+}

@@ -1,0 +1,39 @@
+fn puzzle_of(sequence: [Term]) -> Puzzle { Puzzle.of(sequence) else panic("there's no puzzle") }
+
+test "counting on needs only the opening" {
+  expect puzzle_of([3, 7, 11, 15, 19, 23, 27])
+    == Puzzle { shown: [3, 7, 11, 15, 19], answer: 23, rule: :repeat(:plus(4)) }
+}
+
+test "doubling shows a sixth term, to rule out 31" {
+  expect puzzle_of([1, 2, 4, 8, 16, 32, 64, 128])
+    == Puzzle { shown: [1, 2, 4, 8, 16, 32], answer: 64, rule: :repeat(:times(2)) }
+  expect Puzzle.of([1, 2, 4, 8, 16, 32]) is none
+}
+
+test "a rival that gives the same answer costs no more terms" {
+  // Fourth differences of 1 fit these too. They also give 55, and only then 88.
+  expect puzzle_of([5, 8, 13, 21, 34, 55, 89, 144]).shown == [5, 8, 13, 21, 34]
+  expect puzzle_of([3, 5, 8, 13, 21, 34, 55, 89]).shown == [3, 5, 8, 13, 21, 34]
+}
+
+test "the last rule left still has to be confirmed" {
+  expect puzzle_of([1, 2, 4, 8, 16, 31, 57, 99, 163])
+    == Puzzle { shown: [1, 2, 4, 8, 16, 31, 57], answer: 99, rule: :differences(4, 1) }
+  expect puzzle_of([3, 40, 6, 35, 12, 30, 24, 25, 48, 20]).shown.size == 8
+}
+
+test "the grade follows the simplest rule, and not the one that built the sequence" {
+  tripling = puzzle_of(Rule.weighted_sum(3, 2).continued([1, 3], 9))
+  expect tripling.rule == :repeat(:times(3)) and tripling.grade() == :easy
+
+  counting = puzzle_of(Rule.strands(:plus(6), :plus(6)).continued([2, 5], 9))
+  expect counting.rule == :repeat(:plus(3)) and counting.grade() == :easy
+}
+
+test "some sequences make no puzzle" {
+  expect Puzzle.of([]) is none
+  expect Puzzle.of([2, 3, 5, 7, 11, 13, 17, 19, 23, 29]) is none
+  expect Puzzle.of([5, 5, 5, 5, 5, 5, 5]) is none
+  expect Puzzle.of([1, 2, 3, 4, 5, 7]) is none
+}
