@@ -1,0 +1,45 @@
+type SmallCount = Int where 1 <= it <= 40
+
+fn grades(request: Request) -> List<Grade> { Booklet(request).puzzles.map(found => found.grade()) }
+
+test "a mixed booklet runs from easy to hard" {
+  expect grades(Request { seed: 1, count: 1 }) == [:easy]
+  expect grades(Request { seed: 1, count: 5 }) == [:easy, :easy, :medium, :medium, :hard]
+}
+
+test "a booklet has as many puzzles as were asked for, of the right grade" (
+  seed: Int,
+  count: SmallCount,
+  grade: Grade?,
+) {
+  made = grades(Request { seed, count, grade })
+  expect made.size == count
+  if grade is some(only) { expect made.all(other => other == only) }
+}
+
+test "six hard puzzles are of six families" {
+  puzzles = Booklet(Request { seed: each(0..5), count: 6, grade: :hard }).puzzles
+  expect Set.of(puzzles.map(found => grading.family(found.rule))).size == 6
+}
+
+test "the seed decides the booklet" {
+  expect Booklet(Request { seed: 7, count: 9 }) == Booklet(Request { seed: 7, count: 9 })
+  expect Booklet(Request { seed: 7, count: 9 }).puzzles
+    != Booklet(Request { seed: 8, count: 9 }).puzzles
+}
+
+test "no sequence repeats four terms of another" {
+  sequences = Booklet(Request { seed: 3, count: 90 }).puzzles.map(found => found.terms())
+  for at, terms in sequences {
+    for start in 0..=terms.size - 4 {
+      run = ",{terms[start..start + 4].map(term => "{term}").join(",")},"
+      for earlier in sequences[..at] {
+        expect not ",{earlier.map(term => "{term}").join(",")},".contains(run)
+      }
+    }
+  }
+}
+
+test "it says so when there aren't enough different puzzles" {
+  expect Booklet(Request { seed: 1, count: Int.max_value() }) fails RanOut { grade: :easy, .. }
+}
