@@ -1,0 +1,34 @@
+// The booklet as plain text.
+import ./booklet { Booklet }
+import ./puzzle { Puzzle }
+import ./wording { describe, list_terms }
+
+pub fn text(booklet: Booklet) -> Text {
+  sections = [
+    "{wording.title.upper_ascii()}\n{wording.instructions}\n\n{questions(booklet.puzzles)}",
+    "KEY\n\n{key(booklet.puzzles)}",
+    "Made with {wording.options(booklet.request)}\n",
+  ]
+
+  sections.join("\n")
+}
+
+fn questions(puzzles: [Puzzle]) -> Text {
+  var out = ""
+  for at, puzzle in puzzles {
+    out.add("{label(at)}{puzzle.grade().name.pad_end(8)}{list_terms(puzzle.shown)}, __\n")
+  }
+
+  out
+}
+
+fn key(puzzles: [Puzzle]) -> Text {
+  var out = ""
+  for at, puzzle in puzzles {
+    out.add("{label(at)}{"{puzzle.answer}".pad_end(6)}{describe(puzzle.rule)}\n")
+  }
+
+  out
+}
+
+fn label(at: Size) -> Text { "{at + 1}. ".pad_start(5) }

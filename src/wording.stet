@@ -1,0 +1,64 @@
+// The words that the printed booklet and its pictures share.
+import ./booklet { Request }
+import ./catalog { Move, Rule, Term }
+
+pub const title = "What Comes Next"
+pub const instructions = "Write the next number, and the rule that you used."
+
+pub fn describe(rule: Rule) -> Text {
+  match rule {
+    :repeat(move) => "Each time, {describe_move(move)}."
+    :alternate(first, second) => "Take turns: {describe_move(first)}, then {describe_move(second)}."
+    :strands(first, second) => "Two strands take turns. In the first, {describe_move(first)}. In the second, {describe_move(second)}."
+    :differences(depth, constant) => "The {["differences", "second differences", "third differences"][depth - 2]} {describe_change(constant)}."
+    :growing_factor(first) => "Multiply by {number(first)}, then by {number(first + 1)}, then by {number(first + 2)}, and so on."
+    :multiply_add(factor, offset) => "Each time, multiply by {number(factor)}{and_then(offset)}."
+    :sum_of_two(offset) => "Add up the last two terms{and_then(offset)}."
+    :sum_of_three => "Add up the last three terms."
+    :weighted_sum(older, newer) =>
+      "Add {multiple(newer)}the last term to {multiple(older)}the one before it."
+  }
+}
+
+// Writes a number with a real minus sign.
+pub fn number(n: Int) -> Text {
+  if n < 0 { "−{-n}" } else { "{n}" }
+}
+
+pub fn list_terms(terms: [Term]) -> Text { terms.map(term => "{term}").join(", ") }
+
+// Returns the options that make this booklet again.
+pub fn options(request: Request) -> Text {
+  grade = if request.grade is some(only) { " --grade {only.name}" } else { "" }
+  "--seed {request.seed} --count {request.count}{grade}"
+}
+
+fn describe_move(move: Move) -> Text {
+  match move {
+    :plus(step) if step < 0 => "subtract {-step}"
+    :plus(step) => "add {step}"
+    :times(factor) => "multiply by {number(factor)}"
+  }
+}
+
+fn describe_change(change: Int) -> Text {
+  if change > 0 {
+    "go up by {change} each time"
+  } else if change < 0 {
+    "go down by {-change} each time"
+  } else {
+    "stay the same"
+  }
+}
+
+fn and_then(offset: Int) -> Text {
+  if offset == 0 { "" } else { ", then {describe_move(:plus(offset))}" }
+}
+
+fn multiple(weight: Int) -> Text {
+  match weight {
+    1 => ""
+    2 => "twice "
+    else => "{weight} times "
+  }
+}
