@@ -17,8 +17,11 @@ test "prints the puzzles and their key" with scenarios {
         KEY
 
           1. 71    Each time, add 10.
+                   Ruled out: “Add up the last two terms, then subtract 11.” Term 4 would be 61.
           2. 3600  Multiply by 1, then by 2, then by 3, and so on.
+                   Ruled out: “The third differences go up by 45 each time.” Term 6 would be 380.
           3. 1280  Add twice the last term to 3 times the one before it.
+                   Ruled out: “The third differences go up by 96 each time.” Term 6 would be 501.
 
         Made with --seed 1 --count 3
 

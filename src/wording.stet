@@ -1,6 +1,8 @@
 // The words that the printed booklet and its pictures share.
 import ./booklet { Request }
 import ./catalog { Move, Rule, Term }
+import ./puzzle { Puzzle }
+import ./rivals
 
 pub const title = "What Comes Next"
 pub const instructions = "Write the next number, and the rule that you used."
@@ -18,6 +20,12 @@ pub fn describe(rule: Rule) -> Text {
     :weighted_sum(older, newer) =>
       "Add {multiple(newer)}the last term to {multiple(older)}the one before it."
   }
+}
+
+// Says which rival the puzzle's terms ruled out last.
+pub fn describe_rival(puzzle: Puzzle) -> Text {
+  rival = rivals.closest_rival(puzzle.shown) else return "No rival rule fits even the first terms."
+  "Ruled out: “{describe(rival.rule)}” Term {rival.agreed + 1} would be {number(rival.predicted)}."
 }
 
 // Writes a number with a real minus sign.
