@@ -25,19 +25,19 @@ pub spec fn is_fair(shown: [Term], answer: Int, rule: Rule) -> Bool {
 
 // Shows more and more of the sequence, until the rivals have dropped out and the simplest rule
 // that's left is confirmed. Returns none if the sequence ends first.
-pub fn Puzzle.of(sequence: [Term]) -> Puzzle? {
+pub fn Puzzle.of(sequence: [Term], fewest_shown: Size = opening_size) -> Puzzle? {
   claim if result is some(puzzle) {
     puzzle.shown + [puzzle.answer] == sequence[..puzzle.shown.size + 1]
   }
 
   // If any opening is fair, there's a puzzle, and it shows no more than that.
-  claim every size in opening_size..sequence.size, rule: Rule {
+  claim every size in fewest_shown..sequence.size, rule: Rule {
     if is_fair(sequence[..size], sequence[size], rule) {
       result is some(puzzle) and puzzle.shown.size <= size
     }
   }
 
-  for size in opening_size..sequence.size {
+  for size in fewest_shown..sequence.size {
     shown = sequence[..size]
     answer = sequence[size]
     if fair_rule(shown, answer) is some(rule) { return Puzzle { shown, answer, rule } }
