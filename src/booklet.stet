@@ -1,9 +1,10 @@
-// Chooses a varied set of puzzles.
+// Chooses a varied set of puzzles, and the patterns for the bonus page.
 import random { Rng }
-import ./catalog { Term }
+import ./catalog { Rule, Term }
 import ./drafting
 import ./grading { Family, Grade }
 import ./puzzle { Puzzle }
+import ./surprise { Surprise }
 
 // Two sequences that share this many terms in a row could give each other's answers away.
 const telling_run = 4
@@ -11,23 +12,32 @@ const telling_run = 4
 // A family is taken to be used up after this many drafts in a row give nothing new.
 const attempts_per_puzzle = 500
 
+const surprises_per_page = 4
+const bonus_drafts_per_family = 60
+
+// A pattern is more of a surprise if its terms are no larger than this, and so easy to follow.
+const small_term = 200
+
 pub type Count = Int where it >= 1
 
 // With no grade, the puzzles are shared evenly among the grades.
 pub data Request { seed: Int, count: Count, grade: Grade? = none }
 
-pub data Booklet { request: Request, puzzles: List<Puzzle> }
+pub data Booklet { request: Request, puzzles: List<Puzzle>, surprises: List<Surprise> }
 
 pub data RanOut { grade: Grade, found: Int, wanted: Int }
 
 // The puzzles run from easy to hard. The same request always gives the same booklet.
 pub fn Booklet.new(request: Request) -> Booklet {
   var rng = random.new(request.seed), used = UsedRuns {}, puzzles = List<Puzzle>()
+
+  // These go first, since a long list of puzzles could use up every opening that they need.
+  surprises = choose_surprises(edit used, edit rng)
   for grade in Grade.all {
     puzzles.append(choose_puzzles(grade, request.share(grade), edit used, edit rng))
   }
 
-  Booklet { request, puzzles }
+  Booklet { request, puzzles, surprises }
 }
 
 fn Request.share(self, grade: Grade) -> Int {
@@ -65,6 +75,34 @@ fn new_puzzle(family: Family, edit used: UsedRuns, edit rng: Rng) -> Puzzle? {
 
   none
 }
+
+// Saves the long agreements from a batch of drafts, and picks the most convincing. No two have the
+// same kind of pattern, and at most two have the same kind of real rule.
+fn choose_surprises(edit used: UsedRuns, edit rng: Rng) -> List<Surprise> {
+  var saved = List<Surprise>(), chosen = List<Surprise>()
+  for family in Family.all {
+    for _ in 0..bonus_drafts_per_family {
+      saved.append(surprise.surprises_near(drafting.draft(family, edit rng)))
+    }
+  }
+
+  rng.shuffle(edit saved)
+  saved.sort_by(
+    found => (found.puzzle.shown.any(term => term > small_term), -found.confirmations())
+  )
+  for found in saved {
+    if chosen.size == surprises_per_page { break }
+    same_pattern = chosen.count(other => is_same_family(other.pattern.rule, found.pattern.rule))
+    same_rule = chosen.count(other => is_same_family(other.puzzle.rule, found.puzzle.rule))
+    if same_pattern == 0 and same_rule < 2 and used.add_if_new(found.puzzle.shown) {
+      chosen.push(found)
+    }
+  }
+
+  chosen
+}
+
+fn is_same_family(a: Rule, b: Rule) -> Bool { grading.family(a) == grading.family(b) }
 
 type UsedRuns { runs: Set<List<Term>> = Set() }
 

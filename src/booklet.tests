@@ -29,7 +29,9 @@ test "the seed decides the booklet" {
 }
 
 test "no sequence repeats four terms of another" {
-  sequences = Booklet(Request { seed: 3, count: 90 }).puzzles.map(found => found.terms())
+  made = Booklet(Request { seed: 3, count: 90 })
+  sequences =
+    made.puzzles.map(found => found.terms()) + made.surprises.map(found => found.puzzle.shown)
   for at, terms in sequences {
     for start in 0..=terms.size - 4 {
       run = ",{terms[start..start + 4].map(term => "{term}").join(",")},"
@@ -42,4 +44,10 @@ test "no sequence repeats four terms of another" {
 
 test "it says so when there aren't enough different puzzles" {
   expect Booklet(Request { seed: 1, count: Int.max_value() }) fails RanOut { grade: :easy, .. }
+}
+
+test "the bonus page has four different patterns" {
+  surprises = Booklet(Request { seed: each(0..30), count: 1 }).surprises
+  expect surprises.size == 4
+  expect Set.of(surprises.map(found => grading.family(found.pattern.rule))).size == 4
 }

@@ -3,25 +3,45 @@ import server/scenarios { CommandResult, run_command }
 
 fn with_tool(scene: fn()) { scenarios.run(main, autostart: false, scene) }
 
-test "prints the puzzles and their key" with scenarios {
+test "prints the puzzles, their key and the bonus page" with scenarios {
   with_tool(() => {
     expect run_command("--seed 1 --count 3") == CommandResult {
       stdout: """
         WHAT COMES NEXT
         Write the next number, and the rule that you used.
 
-          1. easy    21, 31, 41, 51, 61, __
-          2. medium  5, 5, 10, 30, 120, 600, __
-          3. hard    6, 1, 20, 43, 146, 421, __
+          1. easy    5, 15, 45, 135, 405, 1215, __
+          2. medium  2, 9, 23, 51, 107, 219, __
+          3. hard    2, 7, 18, 37, 66, 107, __
 
         KEY
 
-          1. 71    Each time, add 10.
-                   Ruled out: “Add up the last two terms, then subtract 11.” Term 4 would be 61.
-          2. 3600  Multiply by 1, then by 2, then by 3, and so on.
-                   Ruled out: “The third differences go up by 45 each time.” Term 6 would be 380.
-          3. 1280  Add twice the last term to 3 times the one before it.
-                   Ruled out: “The third differences go up by 96 each time.” Term 6 would be 501.
+          1. 3645  Each time, multiply by 3.
+                   Ruled out: “Two strands take turns. In the first, multiply by 9. In the second, add 120.” Term 6 would be 255.
+          2. 443   Each time, multiply by 2, then add 5.
+                   Ruled out: “The third differences go up by 7 each time.” Term 6 would be 212.
+          3. 162   The second differences go up by 2 each time.
+                   Ruled out: “Two strands take turns. In the first, add 16. In the second, add 30.” Term 5 would be 34.
+
+        BONUS: PATTERNS THAT BREAK
+        Each of these keeps to a simple rule for long enough to fool you.
+
+          5, 8, 13, 21, 34, 55, 88
+             It looks like this: Add up the last two terms.
+             That works for 6 terms. But the next is 88, not 89!
+             The real rule: The third differences go up by 1 each time.
+          1, 2, 4, 8, 16, 31, 57
+             It looks like this: Each time, multiply by 2.
+             That works for 5 terms. But the next is 31, not 32!
+             The real rule: The third differences go up by 1 each time.
+          10, 20, 30, 40, 50, 80, 70, 160
+             It looks like this: Each time, add 10.
+             That works for 5 terms. But the next is 80, not 60!
+             The real rule: Two strands take turns. In the first, add 20. In the second, multiply by 2.
+          2, 3, 6, 11, 18, 19, 54, 27
+             It looks like this: The differences go up by 2 each time.
+             That works for 5 terms. But the next is 19, not 27!
+             The real rule: Two strands take turns. In the first, multiply by 3. In the second, add 8.
 
         Made with --seed 1 --count 3
 

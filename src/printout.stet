@@ -1,12 +1,14 @@
 // The booklet as plain text.
 import ./booklet { Booklet }
 import ./puzzle { Puzzle }
+import ./surprise { Surprise }
 import ./wording { describe, list_terms }
 
 pub fn text(booklet: Booklet) -> Text {
   sections = [
     "{wording.title.upper_ascii()}\n{wording.instructions}\n\n{questions(booklet.puzzles)}",
     "KEY\n\n{key(booklet.puzzles)}",
+    "BONUS: {wording.bonus_title.upper_ascii()}\n{wording.bonus_introduction}\n\n{bonus(booklet.surprises)}",
     "Made with {wording.options(booklet.request)}\n",
   ]
 
@@ -27,6 +29,16 @@ fn key(puzzles: [Puzzle]) -> Text {
   for at, puzzle in puzzles {
     out.add("{label(at)}{"{puzzle.answer}".pad_end(6)}{describe(puzzle.rule)}\n")
     out.add("           {wording.describe_rival(puzzle)}\n")
+  }
+
+  out
+}
+
+fn bonus(surprises: [Surprise]) -> Text {
+  var out = ""
+  for surprise in surprises {
+    out.add("  {list_terms(surprise.puzzle.shown)}\n")
+    for line in wording.describe_surprise(surprise) { out.add("     {line}\n") }
   }
 
   out

@@ -1,10 +1,10 @@
 // Patterns that hold for long enough to be trusted, and then break.
-import ./catalog { Rule, Term }
+import ./catalog { Term }
 import ./drafting { longest_sequence }
 import ./fitting { can_fit }
 import ./grading { defining_terms, is_confirmed, rank }
 import ./puzzle { Puzzle }
-import ./rivals { Rival, breaks_at, rivals_of }
+import ./rivals { Rival, breaks_at, closest_rival, rivals_of }
 
 const long_agreement = 5
 
@@ -30,7 +30,7 @@ pub fn Surprise.confirmations(self) -> Int { @pattern.agreed - defining_terms(@p
 
 fn surprises_in(sequence: [Term]) -> List<Surprise> {
   long_rivals(sequence).filter_map(rival => {
-    Surprise.of(rival.rule, try Puzzle.of(sequence, fewest_shown: rival.agreed + 1))
+    Surprise.of(try Puzzle.of(sequence, fewest_shown: rival.agreed + 1))
   })
 }
 
@@ -39,8 +39,10 @@ fn long_rivals(sequence: [Term]) -> List<Rival> {
   rivals_of(sequence).filter(rival => rival.agreed >= long_agreement)
 }
 
-fn Surprise.of(rule: Rule, puzzle: Puzzle) -> Surprise? {
-  pattern = try Rival.of(rule, puzzle.shown)
+// Taking the closest rival keeps a pattern in its simplest form, and not "multiply by 2, add 0".
+fn Surprise.of(puzzle: Puzzle) -> Surprise? {
+  pattern = try closest_rival(puzzle.shown)
+  rule = pattern.rule
   is_convincing = pattern.agreed >= long_agreement and is_confirmed(rule, pattern.agreed)
   if is_convincing and rank(rule) < rank(puzzle.rule) { Surprise { pattern, puzzle } } else { none }
 }

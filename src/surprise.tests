@@ -22,3 +22,9 @@ test "a pattern that was never confirmed is no surprise" {
   expect surprises_near([3, 40, 6, 35, 12, 30, 24, 25, 48, 20]) == []
   expect surprises_near([1, 2]) == []
 }
+
+test "a pattern is only given in its simplest form" {
+  surprises = surprises_near([3, 6, 12, 24, 48, 93, 171, 297])
+  expect surprises.any(found => found.pattern.rule == :repeat(:times(2)))
+  expect surprises.all(found => found.pattern.rule is not :multiply_add(_, _))
+}

@@ -3,9 +3,12 @@ import ./booklet { Request }
 import ./catalog { Move, Rule, Term }
 import ./puzzle { Puzzle }
 import ./rivals
+import ./surprise { Surprise }
 
 pub const title = "What Comes Next"
 pub const instructions = "Write the next number, and the rule that you used."
+pub const bonus_title = "Patterns That Break"
+pub const bonus_introduction = "Each of these keeps to a simple rule for long enough to fool you."
 
 pub fn describe(rule: Rule) -> Text {
   match rule {
@@ -26,6 +29,17 @@ pub fn describe(rule: Rule) -> Text {
 pub fn describe_rival(puzzle: Puzzle) -> Text {
   rival = rivals.closest_rival(puzzle.shown) else return "No rival rule fits even the first terms."
   "Ruled out: “{describe(rival.rule)}” Term {rival.agreed + 1} would be {number(rival.predicted)}."
+}
+
+// Returns three lines: the pattern, where it breaks, and the real rule.
+pub fn describe_surprise(surprise: Surprise) -> [Text; 3] {
+  agreed = surprise.pattern.agreed
+  predicted = number(surprise.pattern.predicted)
+  [
+    "It looks like this: {describe(surprise.pattern.rule)}",
+    "That works for {agreed} terms. But the next is {surprise.puzzle.shown[agreed]}, not {predicted}!",
+    "The real rule: {describe(surprise.puzzle.rule)}",
+  ]
 }
 
 // Writes a number with a real minus sign.
