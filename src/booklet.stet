@@ -77,7 +77,7 @@ fn new_puzzle(family: Family, edit used: UsedRuns, edit rng: Rng) -> Puzzle? {
 }
 
 // Saves the long agreements from a batch of drafts, and picks the most convincing. No two have the
-// same kind of pattern, and at most two have the same kind of real rule.
+// same kind of pattern, and at most two have the same kind of real rule, if that fills the page.
 fn choose_surprises(edit used: UsedRuns, edit rng: Rng) -> List<Surprise> {
   var saved = List<Surprise>(), chosen = List<Surprise>()
   for family in Family.all {
@@ -90,12 +90,14 @@ fn choose_surprises(edit used: UsedRuns, edit rng: Rng) -> List<Surprise> {
   saved.sort_by(
     found => (found.puzzle.shown.any(term => term > small_term), -found.confirmations())
   )
-  for found in saved {
-    if chosen.size == surprises_per_page { break }
-    same_pattern = chosen.count(other => is_same_family(other.pattern.rule, found.pattern.rule))
-    same_rule = chosen.count(other => is_same_family(other.puzzle.rule, found.puzzle.rule))
-    if same_pattern == 0 and same_rule < 2 and used.add_if_new(found.puzzle.shown) {
-      chosen.push(found)
+  for most_alike in [2, surprises_per_page] {
+    for found in saved {
+      if chosen.size == surprises_per_page { return chosen }
+      same_pattern = chosen.count(other => is_same_family(other.pattern.rule, found.pattern.rule))
+      same_rule = chosen.count(other => is_same_family(other.puzzle.rule, found.puzzle.rule))
+      if same_pattern == 0 and same_rule < most_alike and used.add_if_new(found.puzzle.shown) {
+        chosen.push(found)
+      }
     }
   }
 

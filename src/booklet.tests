@@ -51,3 +51,7 @@ test "the bonus page has four different patterns" {
   expect surprises.size == 4
   expect Set.of(surprises.map(found => grading.family(found.pattern.rule))).size == 4
 }
+
+test "the bonus page is filled even when its real rules can't be varied" {
+  expect Booklet(Request { seed: each(101, 112, 197), count: 1 }).surprises.size == 4
+}
