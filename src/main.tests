@@ -1,5 +1,5 @@
 // These tests run the real main on a simulated machine.
-import server/scenarios { CommandResult, run_command }
+import server/scenarios { CommandResult, read_file, run_command, write_file }
 
 fn with_tool(scene: fn()) { scenarios.run(main, autostart: false, scene) }
 
@@ -62,5 +62,24 @@ test "wrong options are refused" with scenarios {
   with_tool(() => {
     refused = run_command(each("--count 0", "--grade tricky", "--seed x", "extra"))
     expect refused.exit_code == 2 and refused.stdout == ""
+  })
+}
+
+test "saving a shorter booklet removes the old pages, and nothing else" with scenarios {
+  with_tool(() => {
+    expect run_command("--seed 1 -n 30 --out week").stdout.contains("puzzles-3.svg\n")
+    write_file("week/notes.txt", "mine")
+    expect run_command("--seed 2 -n 2 --out week").exit_code == 0
+    expect (read_file("week/puzzles-1.svg") else "").contains("--seed 2 --count 2")
+    expect read_file("week/puzzles-2.svg") is none and read_file("week/puzzles-3.svg") is none
+    expect read_file("week/notes.txt") == "mine"
+  })
+}
+
+test "it says so if the pages can't be saved" with scenarios {
+  with_tool(() => {
+    write_file("taken", "a file")
+    failed = run_command("--out taken")
+    expect failed.exit_code == 3 and failed.stdout == "" and failed.stderr.contains("taken")
   })
 }

@@ -1,0 +1,92 @@
+// Lays blocks out on A4 pages of SVG, and draws the parts that every page uses.
+import markup
+import ./grading { Grade }
+
+// Lengths are in CSS pixels, at 96 to the inch.
+const page_width = 794
+const page_height = 1123
+const margin = 48
+const body_top = 124
+const body_bottom = 1066
+pub const body_width = page_width - 2 * margin
+
+// A block's contents begin here, to the right of its badge.
+pub const indent = 62
+pub const tile_height = 32
+
+pub const ink = "#1f2a37"
+pub const gray = "#66717f"
+pub const rule_line = "#d5dae1"
+
+// A block is drawn from its own top left corner, and is never split between pages.
+pub data Block { height: Int, drawing: Html }
+
+pub data Heading { title: Text, subtitle: Text, footer: Text }
+
+pub table Tile | fill: Str | stroke: Str | dashes: Str {
+  given        | "#f1f4f8" | "#9aa5b4"   | "none"
+  blank        | "#ffffff" | "#1f2a37"   | "4 3"
+}
+
+// Returns the source of each page.
+pub fn pages(heading: Heading, blocks: [Block]) -> List<Text> {
+  var bodies = List<List<Html>>(), top = body_top
+  for block in blocks {
+    if bodies.is_empty() or top + block.height > body_bottom {
+      bodies.push([])
+      top = body_top
+    }
+
+    bodies[bodies.size - 1].push("<g transform='translate({margin} {top})'>\n{block.drawing}</g>\n")
+    top += block.height
+  }
+
+  var sources = List<Text>()
+  for at, body in bodies {
+    sources.push(page(heading, body, "Page {at + 1} of {bodies.size}").xml())
+  }
+
+  sources
+}
+
+fn page(heading: Heading, body: [Html], page_number: Str) -> Html {
+  right = page_width - margin
+  foot = body_bottom + 22
+  """
+    <svg xmlns='http://www.w3.org/2000/svg' width='210mm' height='297mm' viewBox='0 0 {page_width} {page_height}' font-family='Helvetica, Arial, sans-serif' fill='{ink}'>
+    <rect width='{page_width}' height='{page_height}' fill='#ffffff'/>
+    <text x='{margin}' y='74' font-family='Georgia, serif' font-size='30' font-weight='bold'>{heading.title}</text>
+    <text x='{margin}' y='98' font-size='14' fill='{gray}'>{heading.subtitle}</text>
+    <line x1='{margin}' y1='112' x2='{right}' y2='112' stroke='{ink}' stroke-width='2'/>
+    {body}<text x='{margin}' y='{foot}' font-size='10' fill='{gray}'>{heading.footer}</text>
+    <text x='{right}' y='{foot}' font-size='10' fill='{gray}' text-anchor='end'>{page_number}</text>
+    </svg>
+
+    """
+}
+
+// Draws a box for one term, centered on x.
+pub fn tile(x: Int, top: Int, label: Str, style: Tile) -> Html {
+  """
+    <rect x='{x - 26}' y='{top}' width='52' height='{tile_height}' rx='7' fill='{style.fill}' stroke='{style.stroke}' stroke-dasharray='{style.dashes}'/>
+    <text x='{x}' y='{top + 22}' font-size='17' font-weight='bold' text-anchor='middle'>{label}</text>
+
+    """
+}
+
+// Draws a puzzle's number, with its grade below it.
+pub fn badge(number: Int, grade: Grade, top: Int) -> Html {
+  color = grade_color(grade)
+  """
+    <rect x='2' y='{top}' width='40' height='24' rx='12' fill='{color}'/>
+    <text x='22' y='{top + 17}' font-size='13' font-weight='bold' fill='#ffffff' text-anchor='middle'>{number}</text>
+    <text x='22' y='{top + 38}' font-size='11' fill='{color}' text-anchor='middle'>{grade.name}</text>
+
+    """
+}
+
+table grade_color(grade: Grade) -> Str {
+  :easy   => "#2a7f4f"
+  :medium => "#1f66b3"
+  :hard   => "#8a3a9c"
+}

@@ -1,0 +1,40 @@
+// The booklet as pages of SVG.
+import markup
+import ./booklet { Booklet }
+import ./paper { Block, Heading }
+import ./puzzle { Puzzle }
+import ./wording
+
+// The booklet's parts are saved apart, so that the key needn't be handed out.
+pub type Part = puzzles
+
+const sheet_pitch = 64
+
+pub fn pages(booklet: Booklet, part: Part) -> List<Text> {
+  footer = "Made with {wording.options(booklet.request)}"
+  var blocks = List<Block>()
+  match part {
+    :puzzles => {
+      for at, puzzle in booklet.puzzles { blocks.push(question(at + 1, puzzle)) }
+      paper.pages(Heading { title: wording.title, subtitle: wording.instructions, footer }, blocks)
+    }
+  }
+}
+
+fn question(number: Int, puzzle: Puzzle) -> Block {
+  first = paper.indent + 26
+  var tiles = List<Html>()
+  for at, term in puzzle.shown {
+    tiles.push(paper.tile(first + at * sheet_pitch, 6, "{term}", :given))
+  }
+
+  tiles.push(paper.tile(first + puzzle.shown.size * sheet_pitch, 6, "", :blank))
+  Block {
+    height: 78,
+    drawing: """
+      {paper.badge(number, puzzle.grade(), 10)}{tiles}<text x='{paper.indent}' y='66' font-size='11' fill='{paper.gray}'>Rule</text>
+      <line x1='{paper.indent + 30}' y1='67' x2='{paper.body_width}' y2='67' stroke='{paper.rule_line}'/>
+
+      """,
+  }
+}
