@@ -1,0 +1,60 @@
+import ./booklet { Booklet, Request }
+
+fn labels(rule: Rule, terms: [Term]) -> Text { arcs(rule, terms).map(arc => arc.label).join(" | ") }
+
+test "labels" {
+  expect labels(:multiply_add(2, -1), [2, 3, 5]) == "×2 −1 | ×2 −1"
+  expect labels(:growing_factor(2), [1, 2, 6]) == "×2 | ×3"
+  expect labels(:differences(2, -3), [1, 9, 14, 16]) == "+8 | +5 | +2 | −3 | −3"
+  expect labels(:sum_of_two(1), [1, 3, 5, 9]) == "1 | +3 +1 | 3 | +5 +1"
+  expect labels(:weighted_sum(3, 1), [1, 2, 5]) == "3×1 | +2"
+}
+
+test "each strand has its own side" {
+  expect arcs(:strands(:times(2), :plus(-5)), [3, 40, 6, 35]) == [
+    Arc { from: 0, to: 2, label: "×2", side: :above },
+    Arc { from: 1, to: 3, label: "−5", side: :below },
+  ]
+}
+
+// Works out a sum of products, such as "3×5+2×8 −1", as a pupil would.
+fn evaluate(written: Str) -> Int {
+  var total = 0
+  for part in written.replace(" ", "").replace("−", "+-").replace("×+", "×").split('+') {
+    if part.is_empty() { continue }
+    var product = 1
+    for factor in part.split_text("×") { product *= factor.to_int() else panic("not a number") }
+    total += product
+  }
+
+  total
+}
+
+// Reads only the labels. One arc does something to its number, and several add up their shares.
+fn check_arithmetic(rule: Rule, terms: [Term]) {
+  all = arcs(rule, terms)
+  var values = terms.map(term => Int(term))
+  expect all.any(arc => arc.row == 0 and arc.to == terms.size - 1)
+  for in_row in all.chunks_by(arc => arc.row) {
+    for into in in_row.chunks_by(arc => arc.to) {
+      written = into.map(arc => arc.label).join("")
+      if into.size == 1 {
+        expect evaluate("{values[into[0].from]}{written}") == values[into[0].to]
+      } else {
+        expect evaluate(written) == values[into[0].to]
+        expect into.all(arc => arc.label.contains("{values[arc.from]}"))
+      }
+    }
+
+    if rule is :differences(_, _) { values = in_row.map(arc => evaluate(arc.label)) }
+  }
+
+  if rule is :differences(_, constant) { expect values.all(value => value == constant) }
+}
+
+test "the arithmetic on every arc is right" (seed: Int) {
+  made = Booklet(Request { seed, count: 18 })
+  for puzzle in made.puzzles + made.surprises.map(found => found.puzzle) {
+    check_arithmetic(puzzle.rule, puzzle.terms())
+  }
+}
