@@ -12,7 +12,9 @@ pub const body_width = page_width - 2 * margin
 
 // A block's contents begin here, to the right of its badge.
 pub const indent = 62
+pub const tile_width = 52
 pub const tile_height = 32
+pub const first_tile = indent + tile_width / 2
 
 pub const ink = "#1f2a37"
 pub const gray = "#66717f"
@@ -26,6 +28,7 @@ pub data Heading { title: Text, subtitle: Text, footer: Text }
 pub table Tile | fill: Str | stroke: Str | dashes: Str {
   given        | "#f1f4f8" | "#9aa5b4"   | "none"
   blank        | "#ffffff" | "#1f2a37"   | "4 3"
+  answer       | "#fff1b8" | "#b58900"   | "none"
 }
 
 // Returns the source of each page.
@@ -65,10 +68,35 @@ fn page(heading: Heading, body: [Html], page_number: Str) -> Html {
     """
 }
 
+// Puts blocks one below another, with a line to close them.
+pub fn stack(blocks: [Block]) -> Block {
+  var parts = List<Html>(), top = 0
+  for block in blocks {
+    parts.push("<g transform='translate(0 {top})'>\n{block.drawing}</g>\n")
+    top += block.height
+  }
+
+  Block {
+    height: top + 14,
+    drawing: "{parts}<line x1='0' y1='{top + 5}' x2='{body_width}' y2='{top + 5}' stroke='{rule_line}'/>\n",
+  }
+}
+
+pub fn sentence(text: Str) -> Block {
+  Block { height: 24, drawing: "<text x='{indent}' y='17' font-size='14'>{text}</text>\n" }
+}
+
+pub fn small_print(text: Str) -> Block {
+  Block {
+    height: 20,
+    drawing: "<text x='{indent}' y='15' font-size='10.5' fill='{gray}'>{text}</text>\n",
+  }
+}
+
 // Draws a box for one term, centered on x.
 pub fn tile(x: Int, top: Int, label: Str, style: Tile) -> Html {
   """
-    <rect x='{x - 26}' y='{top}' width='52' height='{tile_height}' rx='7' fill='{style.fill}' stroke='{style.stroke}' stroke-dasharray='{style.dashes}'/>
+    <rect x='{x - tile_width / 2}' y='{top}' width='{tile_width}' height='{tile_height}' rx='7' fill='{style.fill}' stroke='{style.stroke}' stroke-dasharray='{style.dashes}'/>
     <text x='{x}' y='{top + 22}' font-size='17' font-weight='bold' text-anchor='middle'>{label}</text>
 
     """

@@ -1,12 +1,14 @@
 // The booklet as pages of SVG.
 import markup
+import ./arcs { arcs }
 import ./booklet { Booklet }
+import ./diagram { Cell, diagram }
 import ./paper { Block, Heading }
 import ./puzzle { Puzzle }
 import ./wording
 
 // The booklet's parts are saved apart, so that the key needn't be handed out.
-pub type Part = puzzles
+pub type Part = puzzles | key
 
 const sheet_pitch = 64
 
@@ -18,11 +20,18 @@ pub fn pages(booklet: Booklet, part: Part) -> List<Text> {
       for at, puzzle in booklet.puzzles { blocks.push(question(at + 1, puzzle)) }
       paper.pages(Heading { title: wording.title, subtitle: wording.instructions, footer }, blocks)
     }
+    :key => {
+      for at, puzzle in booklet.puzzles { blocks.push(solution(at + 1, puzzle)) }
+      paper.pages(
+        Heading { title: "{wording.title}: Key", subtitle: wording.key_introduction, footer },
+        blocks,
+      )
+    }
   }
 }
 
 fn question(number: Int, puzzle: Puzzle) -> Block {
-  first = paper.indent + 26
+  first = paper.first_tile
   var tiles = List<Html>()
   for at, term in puzzle.shown {
     tiles.push(paper.tile(first + at * sheet_pitch, 6, "{term}", :given))
@@ -37,4 +46,15 @@ fn question(number: Int, puzzle: Puzzle) -> Block {
 
       """,
   }
+}
+
+fn solution(number: Int, puzzle: Puzzle) -> Block {
+  var cells = puzzle.shown.map(term => Cell { number: term, style: :given })
+  cells.push(Cell { number: puzzle.answer, style: :answer })
+  paper.stack([
+    Block { height: 0, drawing: paper.badge(number, puzzle.grade(), 0) },
+    paper.sentence(wording.describe(puzzle.rule)),
+    diagram(cells, arcs(puzzle.rule, puzzle.terms())),
+    paper.small_print(wording.describe_rival(puzzle)),
+  ])
 }

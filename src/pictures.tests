@@ -1,8 +1,10 @@
 import ./booklet { Request }
 
-// Returns what each tile on the pages says, in order.
-fn tile_labels(sources: [Text]) -> List<Text> {
-  sources.join("").lines().filter(line => line.contains("font-size='17'")).map(line => {
+fn tile_labels(sources: [Text]) -> List<Text> { texts(sources, "font-size='17'") }
+
+// Returns the contents of each text element that has this attribute, in order.
+fn texts(sources: [Text], attribute: Str) -> List<Text> {
+  sources.join("").lines().filter(line => line.contains(attribute)).map(line => {
     label = line.cut('>').1 else panic("the tag isn't closed")
     "{label.cut('<').0}"
   })
@@ -17,4 +19,13 @@ test "the sheet shows each puzzle's terms, and a blank for its answer" {
 test "twelve puzzles fit on a sheet" {
   expect pages(Booklet(Request { seed: 5, count: 12 }), :puzzles).size == 1
   expect pages(Booklet(Request { seed: 5, count: 13 }), :puzzles).size == 2
+}
+
+test "the key shows every term and answer, and every arc's label" {
+  made = Booklet(Request { seed: 5, count: 30 })
+  sources = pages(made, :key)
+  expect tile_labels(sources)
+    == made.puzzles.flat_map(puzzle => puzzle.terms().map(term => "{term}"))
+  expect texts(sources, "paint-order")
+    == made.puzzles.flat_map(puzzle => arcs(puzzle.rule, puzzle.terms()).map(arc => arc.label))
 }

@@ -7,6 +7,10 @@ import ./surprise { Surprise }
 
 pub const title = "What Comes Next"
 pub const instructions = "Write the next number, and the rule that you used."
+
+pub const key_introduction =
+  "Every rule in the catalog that fits the shown terms gives the same answer."
+
 pub const bonus_title = "Patterns That Break"
 pub const bonus_introduction = "Each of these keeps to a simple rule for long enough to fool you."
 

@@ -1,0 +1,102 @@
+// Draws a row of terms with labeled arcs between them.
+import markup
+import ./arcs { Arc, Side }
+import ./paper { Block, Tile, tile_height }
+import ./wording
+
+pub data Cell { number: Int, style: Tile }
+
+const widest_pitch = 88
+
+// An arc rises by `arc_rise`, and its label takes up the rest of a tier.
+const tier_height = 27
+const arc_rise = 12
+
+// Where an arc's ends are, and how far it rises from them. `up` is the sign of that direction.
+// Its control points lean in from its ends by `lean`.
+data Curve { start: Int, end: Int, base: Int, rise: Int, up: Int, lean: Int }
+
+pub fn diagram(cells: [Cell], arcs: [Arc]) -> Block {
+  require cells.size >= 2
+
+  pitch = pitch_for(cells.size)
+  top = room_for(arcs, :above) + 4
+  var lines = List<Html>(), labels = List<Html>(), tiles = List<Html>()
+  for arc in arcs {
+    curve = curve_of(arc, nesting(arc, arcs), pitch, top)
+    lines.push(arrow(curve, color(arc)))
+    labels.push(label(curve, arc.label, color(arc)))
+  }
+
+  for at, cell in cells {
+    tiles.push(
+      paper.tile(paper.first_tile + at * pitch, top, wording.number(cell.number), cell.style)
+    )
+  }
+
+  // The labels go last, so that an arc that crosses one doesn't hide it.
+  Block { height: top + tile_height + room_for(arcs, :below), drawing: "{lines}{tiles}{labels}" }
+}
+
+// Returns the distance between the centers of two tiles.
+fn pitch_for(tiles: Int) -> Int {
+  min(widest_pitch, (paper.body_width - paper.indent - paper.tile_width) / (tiles - 1))
+}
+
+// Returns how many shorter arcs end at the same place, which this one has to clear.
+fn nesting(arc: Arc, arcs: [Arc]) -> Int {
+  arcs.count(other => other.row == arc.row and other.to == arc.to and other.from > arc.from)
+}
+
+fn room_for(arcs: [Arc], side: Side) -> Int {
+  var room = 0
+  for arc in arcs {
+    if arc.side == side {
+      room = max(room, (arc.row + nesting(arc, arcs) + 1) * tier_height)
+    }
+  }
+
+  room
+}
+
+fn curve_of(arc: Arc, nesting: Int, pitch: Int, top: Int) -> Curve {
+  // Each row's labels lie halfway between those of the row before.
+  left = paper.first_tile + arc.row * pitch / 2
+  inset = if arc.row == 0 { 14 - 10 * nesting } else { 6 }
+  Curve {
+    start: left + arc.from * pitch + inset,
+    end: left + arc.to * pitch - inset,
+    base: if arc.side == :above { top - 1 } else { top + tile_height + 1 + arc.row * tier_height },
+    rise: arc_rise + nesting * tier_height,
+    up: if arc.side == :above { -1 } else { 1 },
+    lean: if nesting == 0 { 12 } else { 4 },  // A steep arc clears the label inside it.
+  }
+}
+
+fn color(arc: Arc) -> Str {
+  is_first = if arc.row > 0 { arc.row % 2 == 1 } else { arc.side == :above }
+  if is_first { "#1f66b3" } else { "#b4530a" }
+}
+
+fn arrow(curve: Curve, color: Str) -> Html {
+  Curve { start, end, base, rise, up, lean } = curve
+
+  // A cubic curve gets three quarters of the way to its control points.
+  reach = up * rise * 4 / 3
+  control = base + reach
+  heading = F64(-reach).atan2(F64(lean + 6)).to_degrees().to_fixed(0)
+  """
+    <path d='M{start} {base} C{start + lean} {control} {end - lean} {control} {end} {base}' fill='none' stroke='{color}' stroke-width='1.4'/>
+    <path d='M1 0 L-7 -3 L-7 3 z' transform='translate({end} {base}) rotate({heading})' fill='{color}'/>
+
+    """
+}
+
+fn label(curve: Curve, text: Str, color: Str) -> Html {
+  x = (curve.start + curve.end) / 2
+  y = curve.base + curve.up * (curve.rise + 8) + 4
+  """
+    <text x='{x}' y='{y}' font-size='12' font-weight='bold' text-anchor='middle' fill='{color}' stroke='#ffffff' stroke-width='4' stroke-linejoin='round' paint-order='stroke'>{text}</text>
+
+    """
+}

@@ -1,0 +1,13 @@
+import ./drafting
+
+test "the longest sequence fits across the page, and its tiles don't touch" {
+  pitch = pitch_for(each(5..=drafting.longest_sequence))
+  expect pitch > paper.tile_width
+}
+
+test "a ladder's arcs join the labels of the row before" {
+  upper = curve_of(Arc { from: 1, to: 2, label: "", side: :below }, 0, 80, 0)
+  lower = curve_of(Arc { from: 1, to: 2, label: "", side: :below, row: 1 }, 0, 80, 0)
+  expect lower.start - 6 == (upper.start + upper.end) / 2
+  expect lower.base == upper.base + tier_height
+}
