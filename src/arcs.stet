@@ -1,5 +1,5 @@
 // Works out the labeled arcs that show how a rule makes each term.
-import ./catalog { Depth, Move, Rule, Term }
+import ./catalog { Depth, Move, Rule }
 import ./wording { number }
 
 pub type Side = above | below
@@ -9,7 +9,7 @@ pub type Side = above | below
 pub data Arc { from: Size, to: Size, label: Text, side: Side = :above, row: Size = 0 }
 
 // The rule has to fit the terms.
-pub fn arcs(rule: Rule, terms: [Term]) -> List<Arc> {
+pub fn arcs(rule: Rule, terms: [Int]) -> List<Arc> {
   if rule is :differences(depth, _) { return difference_arcs(depth, terms) }
 
   var all = List<Arc>()
@@ -17,7 +17,7 @@ pub fn arcs(rule: Rule, terms: [Term]) -> List<Arc> {
   all
 }
 
-fn arcs_into(to: Size, rule: Rule, terms: [Term]) -> List<Arc> {
+fn arcs_into(to: Size, rule: Rule, terms: [Int]) -> List<Arc> {
   match rule {
     :repeat(move) => [Arc { from: to - 1, to, label: move_label(move) }]
     :alternate(first, second) => if to % 2 == 1 {
@@ -53,8 +53,8 @@ fn sum_arcs(to: Size, labels: [Text]) -> List<Arc> {
   all
 }
 
-fn difference_arcs(depth: Depth, terms: [Term]) -> List<Arc> {
-  var all = List<Arc>(), values = terms.map(term => Int(term))
+fn difference_arcs(depth: Depth, terms: [Int]) -> List<Arc> {
+  var all = List<Arc>(), values = copy terms
   for row in 0..depth {
     values = List.filled_by(values.size - 1, at => values[at + 1] - values[at])
     for from, gap in values {
@@ -80,6 +80,6 @@ fn extra(offset: Int) -> Text {
   if offset == 0 { "" } else { " {signed(offset)}" }
 }
 
-fn weighted(weight: Int, term: Term) -> Text {
+fn weighted(weight: Int, term: Int) -> Text {
   if weight == 1 { "{term}" } else { "{weight}×{term}" }
 }

@@ -1,6 +1,6 @@
 import ./booklet { Booklet, Request }
 
-fn labels(rule: Rule, terms: [Term]) -> Text { arcs(rule, terms).map(arc => arc.label).join(" | ") }
+fn labels(rule: Rule, terms: [Int]) -> Text { arcs(rule, terms).map(arc => arc.label).join(" | ") }
 
 test "labels" {
   expect labels(:multiply_add(2, -1), [2, 3, 5]) == "×2 −1 | ×2 −1"
@@ -31,9 +31,9 @@ fn evaluate(written: Str) -> Int {
 }
 
 // Reads only the labels. One arc does something to its number, and several add up their shares.
-fn check_arithmetic(rule: Rule, terms: [Term]) {
+fn check_arithmetic(rule: Rule, terms: [Int]) {
   all = arcs(rule, terms)
-  var values = terms.map(term => Int(term))
+  var values = copy terms
   expect all.any(arc => arc.row == 0 and arc.to == terms.size - 1)
   for in_row in all.chunks_by(arc => arc.row) {
     for into in in_row.chunks_by(arc => arc.to) {

@@ -20,7 +20,7 @@ pub fn diagram(cells: [Cell], arcs: [Arc]) -> Block {
   require cells.size >= 2
 
   pitch = pitch_for(cells.size)
-  top = room_for(arcs, :above) + 4
+  top = room_for(arcs, :above)
   var lines = List<Html>(), labels = List<Html>(), tiles = List<Html>()
   for arc in arcs {
     curve = curve_of(arc, nesting(arc, arcs), pitch, top)
@@ -56,7 +56,7 @@ fn room_for(arcs: [Arc], side: Side) -> Int {
     }
   }
 
-  room
+  room + 4
 }
 
 fn curve_of(arc: Arc, nesting: Int, pitch: Int, top: Int) -> Curve {

@@ -29,6 +29,7 @@ pub table Tile | fill: Str | stroke: Str | dashes: Str {
   given        | "#f1f4f8" | "#9aa5b4"   | "none"
   blank        | "#ffffff" | "#1f2a37"   | "4 3"
   answer       | "#fff1b8" | "#b58900"   | "none"
+  mistaken     | "#ffffff" | "#c0392b"   | "4 3"
 }
 
 // Returns the source of each page.
@@ -95,10 +96,16 @@ pub fn small_print(text: Str) -> Block {
 
 // Draws a box for one term, centered on x.
 pub fn tile(x: Int, top: Int, label: Str, style: Tile) -> Html {
+  strike: Html = if style == :mistaken {
+    "<line x1='{x - 21}' y1='{top + 27}' x2='{x + 21}' y2='{top + 5}' stroke='{style.stroke}' stroke-width='1.5'/>\n"
+  } else {
+    ""
+  }
+
   """
     <rect x='{x - tile_width / 2}' y='{top}' width='{tile_width}' height='{tile_height}' rx='7' fill='{style.fill}' stroke='{style.stroke}' stroke-dasharray='{style.dashes}'/>
     <text x='{x}' y='{top + 22}' font-size='17' font-weight='bold' text-anchor='middle'>{label}</text>
-
+    {strike}
     """
 }
 

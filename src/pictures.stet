@@ -5,10 +5,11 @@ import ./booklet { Booklet }
 import ./diagram { Cell, diagram }
 import ./paper { Block, Heading }
 import ./puzzle { Puzzle }
+import ./surprise { Surprise }
 import ./wording
 
 // The booklet's parts are saved apart, so that the key needn't be handed out.
-pub type Part = puzzles | key
+pub type Part = puzzles | key | bonus
 
 const sheet_pitch = 64
 
@@ -27,6 +28,10 @@ pub fn pages(booklet: Booklet, part: Part) -> List<Text> {
         blocks,
       )
     }
+    :bonus => paper.pages(
+      Heading { title: wording.bonus_title, subtitle: wording.bonus_introduction, footer },
+      booklet.surprises.map(surprise => broken_pattern(surprise)),
+    )
   }
 }
 
@@ -56,5 +61,27 @@ fn solution(number: Int, puzzle: Puzzle) -> Block {
     paper.sentence(wording.describe(puzzle.rule)),
     diagram(cells, arcs(puzzle.rule, puzzle.terms())),
     paper.small_print(wording.describe_rival(puzzle)),
+  ])
+}
+
+// The pattern's arcs lead to the term that it predicts. That's struck out, and the real terms
+// follow.
+fn broken_pattern(surprise: Surprise) -> Block {
+  pattern = surprise.pattern
+  var cells = List<Cell>()
+  for at, term in surprise.puzzle.shown {
+    if at == pattern.agreed {
+      cells.push(Cell { number: pattern.predicted, style: :mistaken })
+    }
+
+    cells.push(Cell { number: term, style: if at < pattern.agreed { :given } else { :answer } })
+  }
+
+  lines = wording.describe_surprise(surprise)
+  paper.stack([
+    paper.sentence(lines[0]),
+    diagram(cells, arcs(pattern.rule, cells[..pattern.agreed + 1].map(cell => cell.number))),
+    paper.sentence(lines[1]),
+    paper.sentence(lines[2]),
   ])
 }

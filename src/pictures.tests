@@ -29,3 +29,12 @@ test "the key shows every term and answer, and every arc's label" {
   expect texts(sources, "paint-order")
     == made.puzzles.flat_map(puzzle => arcs(puzzle.rule, puzzle.terms()).map(arc => arc.label))
 }
+
+test "the bonus page puts the wrong guess just before the real term" {
+  labels = tile_labels(pages(Booklet(Request { seed: 1, count: 1 }), :bonus)).join(" ")
+  expect labels.contains("1 2 4 8 16 32 31 57")
+}
+
+test "the bonus is one page" {
+  expect pages(Booklet(Request { seed: each(0..40), count: 1 }), :bonus).size == 1
+}
