@@ -12,6 +12,9 @@ const telling_run = 4
 // A family is taken to be used up after this many drafts in a row give nothing new.
 const attempts_per_puzzle = 500
 
+// For this many drafts, a rule that's been used is passed over. Some families have few rules.
+const choosy_attempts = 10
+
 const surprises_per_page = 4
 const bonus_drafts_per_family = 60
 
@@ -29,7 +32,7 @@ pub data RanOut { grade: Grade, found: Int, wanted: Int }
 
 // The puzzles run from easy to hard. The same request always gives the same booklet.
 pub fn Booklet.new(request: Request) -> Booklet {
-  var rng = random.new(request.seed), used = UsedRuns {}, puzzles = List<Puzzle>()
+  var rng = random.new(request.seed), used = Used {}, puzzles = List<Puzzle>()
 
   // These go first, since a long list of puzzles could use up every opening that they need.
   surprises = choose_surprises(edit used, edit rng)
@@ -49,7 +52,7 @@ fn Request.share(self, grade: Grade) -> Int {
 }
 
 // The grade's families take turns, so none comes twice before all have come once.
-fn choose_puzzles(grade: Grade, wanted: Int, edit used: UsedRuns, edit rng: Rng) -> List<Puzzle> {
+fn choose_puzzles(grade: Grade, wanted: Int, edit used: Used, edit rng: Rng) -> List<Puzzle> {
   var families = Family.all.filter(family => family.grade == grade), puzzles = List<Puzzle>()
   while puzzles.size < wanted {
     if families.is_empty() { fail RanOut { grade, found: puzzles.size, wanted } }
@@ -67,10 +70,15 @@ fn choose_puzzles(grade: Grade, wanted: Int, edit used: UsedRuns, edit rng: Rng)
   puzzles
 }
 
-fn new_puzzle(family: Family, edit used: UsedRuns, edit rng: Rng) -> Puzzle? {
-  for _ in 0..attempts_per_puzzle {
+fn new_puzzle(family: Family, edit used: Used, edit rng: Rng) -> Puzzle? {
+  for attempt in 0..attempts_per_puzzle {
     found = Puzzle.of(drafting.draft(family, edit rng)) else continue
-    if grading.family(found.rule) == family and used.add_if_new(found.terms()) { return found }
+    if grading.family(found.rule) != family { continue }
+    if attempt < choosy_attempts and used.rules.has(found.rule) { continue }
+    if used.add_if_new(found.terms()) {
+      used.rules.add(found.rule)
+      return found
+    }
   }
 
   none
@@ -78,7 +86,7 @@ fn new_puzzle(family: Family, edit used: UsedRuns, edit rng: Rng) -> Puzzle? {
 
 // Saves the long agreements from a batch of drafts, and picks the most convincing. No two have the
 // same kind of pattern, and at most two have the same kind of real rule, if that fills the page.
-fn choose_surprises(edit used: UsedRuns, edit rng: Rng) -> List<Surprise> {
+fn choose_surprises(edit used: Used, edit rng: Rng) -> List<Surprise> {
   var saved = List<Surprise>(), chosen = List<Surprise>()
   for family in Family.all {
     for _ in 0..bonus_drafts_per_family {
@@ -106,10 +114,10 @@ fn choose_surprises(edit used: UsedRuns, edit rng: Rng) -> List<Surprise> {
 
 fn is_same_family(a: Rule, b: Rule) -> Bool { grading.family(a) == grading.family(b) }
 
-type UsedRuns { runs: Set<List<Term>> = Set() }
+type Used { runs: Set<List<Term>> = Set(), rules: Set<Rule> = Set() }
 
 // Returns false, and changes nothing, if the terms share a run with any that were added before.
-fn UsedRuns.add_if_new(edit self, terms: [Term]) -> Bool {
+fn Used.add_if_new(edit self, terms: [Term]) -> Bool {
   var runs = List<List<Term>>()
   for end in telling_run..=terms.size { runs.push(copy terms[end - telling_run..end]) }
   if runs.any(run => @runs.has(run)) { return false }

@@ -55,3 +55,8 @@ test "the bonus page has four different patterns" {
 test "the bonus page is filled even when its real rules can't be varied" {
   expect Booklet(Request { seed: each(101, 112, 197), count: 1 }).surprises.size == 4
 }
+
+test "a sheet doesn't use one rule twice while there are others" {
+  puzzles = Booklet(Request { seed: each(0..20), count: 18 }).puzzles
+  expect Set.of(puzzles.map(found => found.rule)).size == 18
+}
