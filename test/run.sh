@@ -13,3 +13,11 @@ for grade in easy medium hard; do
   test ! -s out
   grep -q "different $grade puzzles, but found only" err
 done
+
+# A large booklet is saved whole, and a small one then replaces all of it.
+"$PROGRAM" --seed 1 --count 4800 --out pages > saved
+test "$(grep -c '^puzzles-' saved)" = 400
+test "$(ls pages | sort)" = "$(sort saved)"
+test "$(cat pages/key-*.svg | grep -c 'Ruled out')" = 4800
+"$PROGRAM" --seed 2 --count 1 --out pages > saved
+test "$(ls pages | tr '\n' ' ')" = "bonus-1.svg key-1.svg puzzles-1.svg "
