@@ -55,10 +55,6 @@ fn one_move_rules(terms: [Term]) -> List<Rule> {
     }
   }
 
-  prove every factor: Int {
-    if b == a * factor { b / a == factor }
-  }
-
   var rules: List<Rule> = [:repeat(:plus(b - a)), :repeat(:times(b / a)), :growing_factor(b / a)]
   if a != b { rules.push(multiply_add_through(a, b, c)) }
 
@@ -131,7 +127,6 @@ fn sum_rules(terms: [Term]) -> List<Rule> {
 
   // Weights are positive, so only a few can make the third term.
   for newer in 1..c / b + 1 {
-    invariant rules.has(:sum_of_two(c - b - a)) and rules.has(:sum_of_three)
     invariant every rule: Rule {
       if rule is :weighted_sum(p, q) and q < newer and p * a + q * b == c { rules.has(rule) }
     }

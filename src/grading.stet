@@ -97,7 +97,10 @@ proof fn one_solution(x: Int, y: Int, a: Int, b: Int, c: Int, d: Int) {
   require x * a + y * b == 0 and x * c + y * d == 0 and a * d != b * c
   claim x == 0 and y == 0
 
+  // Eliminating either unknown leaves the other times the determinant, which isn't zero.
   prove x * (a * d - b * c) == (x * a + y * b) * d - (x * c + y * d) * b
+
+  // The same goes for y.
   prove y * (a * d - b * c) == (x * c + y * d) * a - (x * a + y * b) * c
 }
 
