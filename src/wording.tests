@@ -1,3 +1,7 @@
+import ./fitting { can_fit, candidates }
+import ./grading { Family }
+import ./reader { Kind }
+
 test "each kind of rule is put in words" {
   expect describe(:repeat(:plus(-3))) == "Each time, subtract 3."
   expect describe(:alternate(:plus(3), :times(2))) == "Take turns: add 3, then multiply by 2."
@@ -13,4 +17,46 @@ test "each kind of rule is put in words" {
   expect describe(:sum_of_three) == "Add up the last three terms."
   expect describe(:weighted_sum(1, 2)) == "Add twice the last term to the one before it."
   expect describe(:weighted_sum(3, 1)) == "Add the last term to 3 times the one before it."
+}
+
+// Every rule that's ever described is a candidate for some opening.
+fn check_sentences(terms: [Term]) {
+  for rule in candidates(terms) {
+    sentence = describe(rule)
+    for at in 0..=terms.size {
+      predicted: Int? = if at < rule.starting_terms() { none } else { rule.predict(terms, at) }
+      expect reader.next_term(sentence, terms[..at]) == predicted
+    }
+
+    // Adding nothing goes unsaid, so that rule reads as plain multiplying.
+    if rule is not :multiply_add(_, 0) { check_catalog_row(rule, reader.kind_of(sentence)) }
+  }
+}
+
+// The proofs take these as definitions, so only a test can hold them to README.md.
+fn check_catalog_row(rule: Rule, kind: Kind) {
+  expect grading.rank(rule) == Int(kind)
+  expect grading.family(rule).grade.name == kind.grade
+  expect grading.defining_terms(rule) == kind.defining
+  expect grading.is_confirmed(rule, kind.defining + kind.confirming)
+  expect not grading.is_confirmed(rule, kind.defining + kind.confirming - 1)
+}
+
+test "a reader who follows any rule's sentence gets that rule's terms" (terms: [Term; 7]) {
+  if can_fit(terms) { check_sentences(terms) }
+}
+
+test "sentences are right for small numbers, where 0, 1 and 2 have words of their own" {
+  for a in 1..=4 {
+    for b in 1..=4 {
+      for c in 1..=9 {
+        terms: [Term; 7] = [a, b, c, 4, 5, 6, 8]
+        if can_fit(terms) { check_sentences(terms) }
+      }
+    }
+  }
+}
+
+test "the catalog has README.md's kinds of rule, in its order" {
+  expect Family.all.map(family => family.name) == Kind.all.map(kind => kind.name)
 }
