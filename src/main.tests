@@ -50,6 +50,18 @@ test "prints the puzzles, their key and the bonus page" with scenarios {
   })
 }
 
+test "it prints the booklet that the options ask for" with scenarios {
+  with_tool(() => {
+    seed = each(0, -5, Int.min_value(), Int.max_value())
+    grade = each(Grade.all)
+    options = "--seed {seed} --count 7 --grade {grade.name}"
+    printed = run_command(options)
+    expect printed
+      == CommandResult { stdout: printout.text(Booklet(Request { seed, count: 7, grade })) }
+    expect printed.stdout.ends_with("Made with {options}\n")
+  })
+}
+
 test "the options on the last line make the same booklet again" with scenarios {
   with_tool(() => {
     first = run_command("--grade hard -n 2")

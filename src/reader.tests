@@ -115,3 +115,61 @@ pub fn next_term(sentence: Str, before: [Int]) -> Int? {
   (kind, next) = follow(sentence, before)
   if before.size >= kind.starting { next } else { none }
 }
+
+// Returns how many of the leading terms the sentence accounts for.
+fn terms_explained(sentence: Str, terms: [Int]) -> Size {
+  for at, term in terms {
+    if next_term(sentence, terms[..at]) is some(next) and next != term { return at }
+  }
+
+  terms.size
+}
+
+fn has_confirmed(size: Size, sentence: Str) -> Bool {
+  kind = kind_of(sentence)
+  size >= kind.defining + kind.confirming
+}
+
+// Marks one puzzle from what the sheet and the key say of it.
+pub fn check_solution(grade: Str, shown: [Int], answer: Int, rule: Str, rival_line: Str) {
+  expect 5 <= shown.size <= 9
+  expect terms_explained(rule, shown) == shown.size
+  expect next_term(rule, shown) == answer
+  expect has_confirmed(shown.size, rule)
+  expect grade == kind_of(rule).grade
+
+  (rival, some(verdict)) = after("Ruled out: “", rival_line).cut_text("” ") else {
+    panic("no rival is named in: {rival_line}")
+  }
+
+  agreed = terms_explained(rival, shown)
+  expect kind_of(rival).defining <= agreed < shown.size
+  expect split_numbers(verdict) == ("Term # would be #.", [agreed + 1, guess(rival, shown)])
+}
+
+// Checks the three lines about a pattern that breaks. Returns how many terms it held for, and its
+// wrong guess at the next.
+pub fn check_surprise(terms: [Int], lines: [Text]) -> (Size, Int) {
+  expect lines.size == 3
+  pattern = after("It looks like this: ", lines[0])
+  agreed = terms_explained(pattern, terms)
+  expect 5 <= agreed < terms.size and has_confirmed(agreed, pattern)
+
+  wrong = guess(pattern, terms)
+  expect split_numbers(lines[1])
+    == ("That works for # terms. But the next is #, not #!", [agreed, terms[agreed], wrong])
+
+  real = after("The real rule: ", lines[2])
+  expect terms_explained(real, terms) == terms.size and has_confirmed(terms.size, real)
+  expect Int(kind_of(pattern)) < Int(kind_of(real))
+  (agreed, wrong)
+}
+
+// Returns the first term that the sentence gets wrong.
+fn guess(sentence: Str, terms: [Int]) -> Int {
+  next_term(sentence, terms[..terms_explained(sentence, terms)]) else panic("it never starts")
+}
+
+fn after(opening: Str, line: Str) -> Str {
+  line.strip_prefix(opening) else panic("expected {opening} at the start of: {line}")
+}

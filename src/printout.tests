@@ -1,0 +1,66 @@
+import ./booklet { Request }
+import ./grading { Grade }
+import ./reader { split_numbers }
+import ./rivals
+
+type SmallCount = Int where 1 <= it <= 40
+
+// Returns a line's number, the word in its first column, and the rest.
+fn columns(line: Str) -> (Int?, Str, Str) {
+  (number, some(rest)) = line.trim().cut_text(". ") else panic("this isn't numbered: {line}")
+  (word, some(last)) = rest.cut(' ') else panic("this has one column: {line}")
+  (number.to_int(), word, last.trim())
+}
+
+fn read_terms(list: Str) -> List<Int> {
+  (form, terms) = split_numbers(list)
+  expect form == terms.map(_ => "#").join(", ")
+  terms
+}
+
+// Reads the whole text back. It has to hold the booklet's numbers, which the proofs are about, and
+// its words have to lead a reader to them.
+fn check_text(made: Booklet) {
+  [_, questions, _, answers, _, patterns, _] = text(made).split_text("\n\n").list() else {
+    panic("the text doesn't have its three sections")
+  }
+
+  sheet = questions.lines()
+  key_lines = answers.lines()
+  expect sheet.size == made.puzzles.size and key_lines.size == 2 * made.puzzles.size
+  for at, puzzle in made.puzzles {
+    (number, grade, question) = columns(sheet[at])
+    (key_number, answer, rule) = columns(key_lines[2 * at])
+    expect number == at + 1 and key_number == at + 1
+
+    shown = read_terms(question.strip_suffix(", __") else panic("there's no blank"))
+    expect shown == puzzle.shown and answer.to_int() == puzzle.answer
+    expect rule == describe(puzzle.rule)
+
+    rival_line = key_lines[2 * at + 1].trim()
+    closest = rivals.closest_rival(puzzle.shown) else panic("there's no rival")
+    expect rival_line.contains("“{describe(closest.rule)}”")
+    reader.check_solution(grade, shown, puzzle.answer, rule, rival_line)
+  }
+
+  bonus_lines = patterns.lines().map(line => "{line.trim()}")
+  expect bonus_lines.size == 4 * made.surprises.size
+  for at, surprise in made.surprises {
+    terms = read_terms(bonus_lines[4 * at])
+    expect terms == surprise.puzzle.shown
+    expect reader.check_surprise(terms, bonus_lines[4 * at + 1..4 * at + 4])
+      == (surprise.pattern.agreed, surprise.pattern.predicted)
+  }
+}
+
+test "a reader who follows the printed words gets the printed numbers" (
+  seed: Int,
+  count: SmallCount,
+  grade: Grade?,
+) {
+  check_text(Booklet(Request { seed, count, grade }))
+}
+
+test "a booklet of over a thousand puzzles reads as well" {
+  check_text(Booklet(Request { seed: 1, count: 1_200 }))
+}
