@@ -1,4 +1,9 @@
 import ./booklet { Request }
+import ./grading { Grade }
+import ./reader { split_numbers }
+import ./svg { Element, Plate }
+
+type SmallCount = Int where 1 <= it <= 20
 
 fn tile_labels(sources: [Text]) -> List<Text> { texts(sources, "font-size='17'") }
 
@@ -37,4 +42,117 @@ test "the bonus page puts the wrong guess just before the real term" {
 
 test "the bonus is one page" {
   expect pages(Booklet(Request { seed: each(0..40), count: 1 }), :bonus).size == 1
+}
+
+// Checks each page's heading and footer, and returns the blocks of them all.
+fn read_blocks(made: Booklet, part: Part, title: Str, subtitle: Str) -> List<List<Element>> {
+  sources = pages(made, part)
+  var blocks = List<List<Element>>()
+  for at, source in sources {
+    page = svg.read_page(source)
+    footer = "Made with {wording.options(made.request)}"
+    expect svg.words(page.frame) == [title, subtitle, footer, "Page {at + 1} of {sources.size}"]
+    check_layout(page.blocks)
+    blocks.append(page.blocks)
+  }
+
+  blocks
+}
+
+// Each block lies below the one before, between the heading and the footer, and inside the margins.
+fn check_layout(blocks: [List<Element>]) {
+  var taken = 112
+  for block in blocks {
+    heights = block.filter(part => part.tag != "path").map(part => part.place().y)
+    expect heights.all(y => taken < y < 1076)
+    taken = heights.max() else panic("a block is empty")
+
+    plates = svg.plates(block)
+    expect plates.all(plate => plate.area.left >= 48 and plate.area.right <= 746)
+    for at in 1..plates.size { expect plates[at - 1].area.right < plates[at].area.left }
+  }
+}
+
+fn numbers_on(tiles: [Plate]) -> List<Int> {
+  tiles.map(tile => {
+    (form, numbers) = split_numbers(tile.text)
+    expect form == "#"
+    numbers[0]
+  })
+}
+
+// Returns the positions of the tiles that are colored as answers.
+fn highlighted(tiles: [Plate]) -> List<Int> {
+  var found = List<Int>()
+  for at, tile in tiles {
+    if tile.fill == paper.Tile.answer.fill { found.push(at) }
+  }
+
+  found
+}
+
+fn check_sheet(made: Booklet) {
+  blocks = read_blocks(made, :puzzles, "What Comes Next", wording.instructions)
+  expect blocks.size == made.puzzles.size
+  for at, puzzle in made.puzzles {
+    // This is all the text that there is, so nothing gives the answer or the rule away.
+    plates = svg.plates(blocks[at])
+    expect plates.map(plate => plate.text)
+      == ["{at + 1}"] + puzzle.shown.map(term => "{term}") + [""]
+    expect svg.words(blocks[at], plates) == [puzzle.grade().name, "Rule"]
+    expect not blocks[at].any(part => part.tag == "path" or part.is_arc_label())
+    expect not plates.any(plate => plate.is_struck_out)
+  }
+}
+
+fn check_key(made: Booklet) {
+  blocks = read_blocks(made, :key, "What Comes Next: Key", wording.key_introduction)
+  expect blocks.size == made.puzzles.size
+  for at, puzzle in made.puzzles {
+    plates = svg.plates(blocks[at])
+    tiles = plates[1..]
+    expect plates[0].text == "{at + 1}"
+    expect numbers_on(tiles) == puzzle.shown + [puzzle.answer]
+    expect highlighted(tiles) == [puzzle.shown.size] and not tiles.any(tile => tile.is_struck_out)
+
+    [rule, grade, rival_line] = svg.words(blocks[at], plates) else panic("expected three texts")
+    expect rule == wording.describe(puzzle.rule) and rival_line == wording.describe_rival(puzzle)
+    reader.check_solution(grade, puzzle.shown, puzzle.answer, rule, rival_line)
+  }
+}
+
+fn check_bonus(made: Booklet) {
+  blocks = read_blocks(made, :bonus, "Patterns That Break", wording.bonus_introduction)
+  expect blocks.size == made.surprises.size
+  for at, surprise in made.surprises {
+    tiles = svg.plates(blocks[at])
+    terms = numbers_on(tiles.filter(tile => not tile.is_struck_out))
+    expect terms == surprise.puzzle.shown
+
+    (agreed, guess) = reader.check_surprise(terms, svg.words(blocks[at], tiles))
+    expect tiles[agreed].is_struck_out
+    expect numbers_on(tiles) == terms[..agreed] + [guess] + terms[agreed..]
+    expect highlighted(tiles) == List.filled_by(terms.size - agreed, later => agreed + 1 + later)
+  }
+}
+
+test "the sheet and the key read back as the puzzles that were made" (
+  seed: Int,
+  count: SmallCount,
+  grade: Grade?,
+) {
+  made = Booklet(Request { seed, count, grade })
+  check_sheet(made)
+  check_key(made)
+}
+
+test "a long booklet, with every kind of rule, reads back across its pages" {
+  made = Booklet(Request { seed: 2, count: 300 })
+  expect Set.of(made.puzzles.map(puzzle => grading.family(puzzle.rule))).size == 15
+  check_sheet(made)
+  check_key(made)
+}
+
+test "the bonus page reads back as patterns that hold and then break" (seed: Int) {
+  check_bonus(Booklet(Request { seed, count: 1 }))
 }
