@@ -1,4 +1,5 @@
 import ./booklet { Booklet, Request }
+import ./reader { evaluate }
 
 fn labels(rule: Rule, terms: [Int]) -> Text { arcs(rule, terms).map(arc => arc.label).join(" | ") }
 
@@ -15,19 +16,6 @@ test "each strand has its own side" {
     Arc { from: 0, to: 2, label: "×2", side: :above },
     Arc { from: 1, to: 3, label: "−5", side: :below },
   ]
-}
-
-// Works out a sum of products, such as "3×5+2×8 −1", as a pupil would.
-fn evaluate(written: Str) -> Int {
-  var total = 0
-  for part in written.replace(" ", "").replace("−", "+-").replace("×+", "×").split('+') {
-    if part.is_empty() { continue }
-    var product = 1
-    for factor in part.split_text("×") { product *= factor.to_int() else panic("not a number") }
-    total += product
-  }
-
-  total
 }
 
 // Reads only the labels. One arc does something to its number, and several add up their shares.

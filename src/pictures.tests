@@ -1,6 +1,10 @@
+import random
 import ./booklet { Request }
-import ./grading { Grade }
+import ./catalog { Rule }
+import ./drafting
+import ./grading { Family, Grade }
 import ./reader { split_numbers }
+import ./tracing
 import ./svg { Element, Plate }
 
 type SmallCount = Int where 1 <= it <= 20
@@ -91,6 +95,15 @@ fn highlighted(tiles: [Plate]) -> List<Int> {
   found
 }
 
+// The drawing has to add up by itself, and to show this rule and not just any that fits.
+fn check_arcs(block: [Element], tiles: [Plate], rule: Rule) {
+  drawn = tracing.trace(block, tiles)
+  terms = numbers_on(tiles)
+  tracing.check_arithmetic(drawn, terms, reader.kind_of(wording.describe(rule)))
+  expect drawn.map(arc => (arc.row, arc.from, arc.to, arc.label, arc.is_above))
+    == arcs(rule, terms).map(arc => (arc.row, arc.from, arc.to, arc.label, arc.side == :above))
+}
+
 fn check_sheet(made: Booklet) {
   blocks = read_blocks(made, :puzzles, "What Comes Next", wording.instructions)
   expect blocks.size == made.puzzles.size
@@ -118,6 +131,7 @@ fn check_key(made: Booklet) {
     [rule, grade, rival_line] = svg.words(blocks[at], plates) else panic("expected three texts")
     expect rule == wording.describe(puzzle.rule) and rival_line == wording.describe_rival(puzzle)
     reader.check_solution(grade, puzzle.shown, puzzle.answer, rule, rival_line)
+    check_arcs(blocks[at], tiles, puzzle.rule)
   }
 }
 
@@ -133,6 +147,9 @@ fn check_bonus(made: Booklet) {
     expect tiles[agreed].is_struck_out
     expect numbers_on(tiles) == terms[..agreed] + [guess] + terms[agreed..]
     expect highlighted(tiles) == List.filled_by(terms.size - agreed, later => agreed + 1 + later)
+
+    // The pattern's arcs lead to its wrong guess, and none touches a real term after that.
+    check_arcs(blocks[at], tiles[..agreed + 1], surprise.pattern.rule)
   }
 }
 
@@ -155,4 +172,20 @@ test "a long booklet, with every kind of rule, reads back across its pages" {
 
 test "the bonus page reads back as patterns that hold and then break" (seed: Int) {
   check_bonus(Booklet(Request { seed, count: 1 }))
+}
+
+// Some kinds of pattern are often found, but seldom reach the page.
+test "any pattern that's found is drawn right, whether or not it's chosen" {
+  var rng = random.new(1), kinds = Set<Family>()
+  for family in Family.all {
+    for _ in 0..40 {
+      for found in surprise.surprises_near(drafting.draft(family, edit rng)) {
+        request = Request { seed: 1, count: 1 }
+        check_bonus(Booklet { request, puzzles: [], surprises: [found] })
+        kinds.add(grading.family(found.pattern.rule))
+      }
+    }
+  }
+
+  expect kinds.size >= 7
 }

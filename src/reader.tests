@@ -173,3 +173,16 @@ fn guess(sentence: Str, terms: [Int]) -> Int {
 fn after(opening: Str, line: Str) -> Str {
   line.strip_prefix(opening) else panic("expected {opening} at the start of: {line}")
 }
+
+// Works out a sum of products, such as "3×5+2×8 −1", as a pupil would.
+pub fn evaluate(written: Str) -> Int {
+  var total = 0
+  for part in written.replace(" ", "").replace("−", "+-").replace("×+", "×").split('+') {
+    if part.is_empty() { continue }
+    var product = 1
+    for factor in part.split_text("×") { product *= factor.to_int() else panic("not a number") }
+    total += product
+  }
+
+  total
+}
