@@ -1,5 +1,6 @@
 // Fits every rule in the catalog to the opening of a sequence.
 import ./catalog { Depth, Move, Rule, Term, expected, fits }
+import ./grading { defining_terms }
 
 // It takes this many terms to define the catalog's longest rule. Endless rules fit any fewer.
 pub const opening_size = 5
@@ -10,6 +11,14 @@ pub fn can_fit(terms: [Term]) -> Bool {
   terms.size >= opening_size and not (terms[0] == terms[1] == terms[2])
 }
 
+// How many terms a rule has to fit to be worth considering: those that define it, and at least one
+// that it doesn't just start from.
+pub spec fn terms_to_qualify(rule: Rule) -> Int {
+  max(defining_terms(rule), rule.starting_terms() + 1)
+}
+
+spec fn qualifies(rule: Rule, terms: [Term]) -> Bool { fits(rule, terms, terms_to_qualify(rule)) }
+
 // Solves each kind of rule for its numbers, from the first few terms. A division may leave a
 // remainder and later terms may disagree, so ask `agreement` how far each of these really fits.
 pub fn candidates(terms: [Term]) -> List<Rule> {
@@ -18,6 +27,11 @@ pub fn candidates(terms: [Term]) -> List<Rule> {
   // No rule that fits the opening is missed, however large its numbers are.
   claim every rule: Rule {
     if fits(rule, terms, opening_size) { result.has(rule) }
+  }
+
+  // Nor is one that qualifies and then drops out within the opening.
+  claim every rule: Rule {
+    if qualifies(rule, terms) { result.has(rule) }
   }
 
   one_move_rules(terms) + two_move_rules(terms) + difference_rules(terms) + sum_rules(terms)
@@ -40,8 +54,7 @@ fn moves(from: Term, to: Term) -> [Move; 2] { [:plus(to - from), :times(to / fro
 fn one_move_rules(terms: [Term]) -> List<Rule> {
   require can_fit(terms)
   claim every rule: Rule {
-    if rule is :repeat(_) | :growing_factor(_) | :multiply_add(_, _)
-        and fits(rule, terms, opening_size) {
+    if rule is :repeat(_) | :growing_factor(_) | :multiply_add(_, _) and qualifies(rule, terms) {
       result.has(rule)
     }
   }
@@ -50,7 +63,7 @@ fn one_move_rules(terms: [Term]) -> List<Rule> {
   b = terms[1]
   c = terms[2]
   prove every factor: Int, offset: Int {
-    if fits(:multiply_add(factor, offset), terms, opening_size) {
+    if qualifies(:multiply_add(factor, offset), terms) {
       b == factor * a + offset and c == factor * b + offset and a != b
     }
   }
@@ -79,9 +92,7 @@ fn multiply_add_through(a: Term, b: Term, c: Term) -> Rule {
 fn two_move_rules(terms: [Term]) -> List<Rule> {
   require can_fit(terms)
   claim every rule: Rule {
-    if rule is :alternate(_, _) | :strands(_, _) and fits(rule, terms, opening_size) {
-      result.has(rule)
-    }
+    if rule is :alternate(_, _) | :strands(_, _) and qualifies(rule, terms) { result.has(rule) }
   }
 
   var rules = List<Rule>()
@@ -99,7 +110,7 @@ fn two_move_rules(terms: [Term]) -> List<Rule> {
 fn difference_rules(terms: [Term]) -> List<Rule> {
   require can_fit(terms)
   claim every rule: Rule {
-    if rule is :differences(_, _) and fits(rule, terms, opening_size) { result.has(rule) }
+    if rule is :differences(_, _) and qualifies(rule, terms) { result.has(rule) }
   }
 
   [difference_rule(terms, 2), difference_rule(terms, 3), difference_rule(terms, 4)]
@@ -114,8 +125,7 @@ fn difference_rule(terms: [Term], depth: Depth) -> Rule {
 fn sum_rules(terms: [Term]) -> List<Rule> {
   require can_fit(terms)
   claim every rule: Rule {
-    if rule is :sum_of_two(_) | :sum_of_three | :weighted_sum(_, _)
-        and fits(rule, terms, opening_size) {
+    if rule is :sum_of_two(_) | :sum_of_three | :weighted_sum(_, _) and qualifies(rule, terms) {
       result.has(rule)
     }
   }

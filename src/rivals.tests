@@ -13,3 +13,8 @@ test "a rule that never breaks isn't a rival, and nor is one that never fitted" 
   expect Rival.of(:repeat(:times(2)), [2, 5, 10, 20]) is none
   expect Rival.of(:sum_of_three, [2, 5, 10, 20]) is none
 }
+
+test "a rival may drop out within the opening" {
+  expect closest_rival([3, 7, 11, 15, 19])
+    == Rival { rule: :sum_of_two(1), agreed: 3, predicted: 19 }
+}

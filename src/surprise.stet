@@ -4,7 +4,7 @@ import ./drafting { longest_sequence }
 import ./fitting { can_fit }
 import ./grading { defining_terms, is_confirmed, rank }
 import ./puzzle { Puzzle }
-import ./rivals { Rival, breaks_at, closest_rival, rivals_of }
+import ./rivals { Rival, breaks_at, closest_rival, is_closest, rivals_of }
 
 const long_agreement = 5
 
@@ -12,7 +12,9 @@ const long_agreement = 5
 pub type Surprise { pub readonly pattern: Rival, pub readonly puzzle: Puzzle }
   claim breaks_at(@pattern, @puzzle.shown)
   claim @pattern.agreed >= 5 and @pattern.agreed >= defining_terms(@pattern.rule) + 2
+  claim is_confirmed(@pattern.rule, @pattern.agreed)
   claim rank(@pattern.rule) < rank(@puzzle.rule)
+  claim is_closest(@pattern, @puzzle.shown)
 
 // Returns the long agreements between a sequence and its rivals. Either side of one may be the
 // simple pattern, so each rival is also continued into a sequence of its own.
