@@ -1,74 +1,183 @@
 // Works out the labeled arcs that show how a rule makes each term.
-import ./catalog { Depth, Move, Rule }
+import ./catalog { Depth, Move, Rule, expected, fits, moved }
 import ./wording { number }
 
 pub type Side = above | below
 
+// A move, or a multiply-then-add, is done to the number where its arc starts. A share quotes that
+// number, as its part of a sum.
+pub type Label = move(Move) | multiply_add(factor: Int, offset: Int) | share(Share)
+
+// This adds `weight × term + offset`. The first share of a sum is written with no plus sign.
+pub data Share { term: Int, weight: Int = 1, offset: Int = 0, is_first: Bool = false }
+
 // An arc in row 0 joins two terms. One in a later row joins two labels of the row before, which is
 // how differences of differences are shown. `from` and `to` are positions among those.
-pub data Arc { from: Size, to: Size, label: Text, side: Side = :above, row: Size = 0 }
+pub data Arc { from: Size, to: Size, label: Label, side: Side = :above, row: Size = 0 }
 
-// The rule has to fit the terms.
 pub fn arcs(rule: Rule, terms: [Int]) -> List<Arc> {
-  if rule is :differences(depth, _) { return difference_arcs(depth, terms) }
+  proved require terms.size > rule.starting_terms() and fits(rule, terms, terms.size)
+  claim every arc in result { is_right(arc, result, terms) and illustrates(arc, rule) }
+
+  // No term that the rule makes is left unexplained.
+  claim every to in rule.starting_terms()..terms.size { has_arc_into(result, 0, to) }
+
+  if rule is :differences(depth, constant) {
+    prove every at in 0..terms.size - depth { number_at(terms, depth, at) == constant } by {
+      prove terms[at + depth] == expected(rule, terms, at + depth)
+      prove number_at(terms, depth, at) == constant by { unfold number_at(terms, depth, at) 5 }
+    }
+
+    return difference_arcs(depth, terms)
+  }
 
   var all = List<Arc>()
-  for to in rule.starting_terms()..terms.size { all.append(arcs_into(to, rule, terms)) }
+  for to in rule.starting_terms()..terms.size {
+    invariant every arc in all { arc.to < to and is_right(arc, all, terms) }
+    invariant every arc in all { illustrates(arc, rule) }
+    invariant every done in rule.starting_terms()..to { has_arc_into(all, 0, done) }
+
+    all.append(arcs_into(to, rule, terms))
+  }
+
   all
 }
 
+// Whether a pupil who works the arc out, along with any other shares of its sum, gets the number
+// that it points to.
+pub spec fn is_right(arc: Arc, all: [Arc], terms: [Int]) -> Bool {
+  start = number_at(terms, arc.row, arc.from)
+  end = number_at(terms, arc.row, arc.to)
+  arc.from < arc.to < terms.size - arc.row and match arc.label {
+    :move(move) => moved(start, move) == end
+    :multiply_add(factor, offset) => start * factor + offset == end
+    :share(share) => arc.row == 0 and share.term == start and sum_into(arc.to, all) == end
+  }
+}
+
+// Right arithmetic isn't enough, since plain differences would join any terms at all.
+pub spec fn illustrates(arc: Arc, rule: Rule) -> Bool {
+  match (rule, arc.label) {
+    (:repeat(only), :move(move)) => move == only
+    (:alternate(first, second) | :strands(first, second), :move(move)) =>
+      move == first or move == second
+    (:differences(depth, constant), :move(:plus(gap))) => arc.row < depth - 1 or gap == constant
+    (:growing_factor(_), :move(:times(_))) => true
+    (:multiply_add(p, q), :multiply_add(factor, offset)) => factor == p and offset == q
+    (:sum_of_two(_) | :sum_of_three, :share(share)) => share.weight == 1
+    (:weighted_sum(older, newer), :share(share)) => share.weight == older or share.weight == newer
+    else => false
+  }
+}
+
+pub spec fn has_arc_into(all: [Arc], row: Int, to: Int) -> Bool {
+  any arc in all { arc.row == row and arc.to == to }
+}
+
+spec fn sum_into(to: Int, all: [Arc]) -> Int {
+  all.sum(arc => if arc.to == to and arc.label is :share(share) { worth(share) } else { 0 })
+}
+
+spec fn worth(share: Share) -> Int { share.weight * share.term + share.offset }
+
+// Row 0 has the terms, and each later row has the differences of the one before.
+spec fn number_at(terms: [Int], row: Int, at: Int) -> Int {
+  if row > 0 {
+    return number_at(terms, row - 1, at + 1) - number_at(terms, row - 1, at)
+  }
+
+  if 0 <= at < terms.size { terms[at] } else { 0 }
+}
+
 fn arcs_into(to: Size, rule: Rule, terms: [Int]) -> List<Arc> {
+  proved require rule.starting_terms() <= to < terms.size and terms[to] == expected(rule, terms, to)
+  claim result.size > 0
+  claim every arc in result { illustrates(arc, rule) }
+  claim every arc in result {
+    arc.row == 0 and arc.to == to and is_right(arc, result, terms)
+  }
+
   match rule {
-    :repeat(move) => [Arc { from: to - 1, to, label: move_label(move) }]
+    :repeat(move) => [Arc { from: to - 1, to, label: :move(move) }]
     :alternate(first, second) => if to % 2 == 1 {
-      [Arc { from: to - 1, to, label: move_label(first) }]
+      [Arc { from: to - 1, to, label: :move(first) }]
     } else {
-      [Arc { from: to - 1, to, label: move_label(second), side: :below }]
+      [Arc { from: to - 1, to, label: :move(second), side: :below }]
     }
     :strands(first, second) => if to % 2 == 0 {
-      [Arc { from: to - 2, to, label: move_label(first) }]
+      [Arc { from: to - 2, to, label: :move(first) }]
     } else {
-      [Arc { from: to - 2, to, label: move_label(second), side: :below }]
+      [Arc { from: to - 2, to, label: :move(second), side: :below }]
     }
-    :growing_factor(first) => [Arc { from: to - 1, to, label: move_label(:times(first + to - 1)) }]
+    :growing_factor(first) => [Arc { from: to - 1, to, label: :move(:times(first + to - 1)) }]
     :multiply_add(factor, offset) => [
-      Arc { from: to - 1, to, label: "×{number(factor)}{extra(offset)}" },
+      Arc { from: to - 1, to, label: :multiply_add(factor, offset) },
     ]
-    :sum_of_two(offset) => sum_arcs(to, ["{terms[to - 2]}", "+{terms[to - 1]}{extra(offset)}"])
-    :sum_of_three => sum_arcs(to, ["{terms[to - 3]}", "+{terms[to - 2]}", "+{terms[to - 1]}"])
-    :weighted_sum(older, newer) =>
-      sum_arcs(to, [weighted(older, terms[to - 2]), "+{weighted(newer, terms[to - 1])}"])
+    :sum_of_two(offset) => [
+      share_arc(to, 2, 2, Share { term: terms[to - 2], is_first: true }),
+      share_arc(to, 1, 2, Share { term: terms[to - 1], offset }),
+    ]
+    :sum_of_three => [
+      share_arc(to, 3, 3, Share { term: terms[to - 3], is_first: true }),
+      share_arc(to, 2, 3, Share { term: terms[to - 2] }),
+      share_arc(to, 1, 3, Share { term: terms[to - 1] }),
+    ]
+    :weighted_sum(older, newer) => [
+      share_arc(to, 2, 2, Share { term: terms[to - 2], weight: older, is_first: true }),
+      share_arc(to, 1, 2, Share { term: terms[to - 1], weight: newer }),
+    ]
     :differences(_, _) => panic("differences are worked out a row at a time")
   }
 }
 
 // Each earlier term sends its share along an arc. Sums take turns above and below, to keep apart.
-fn sum_arcs(to: Size, labels: [Text]) -> List<Arc> {
-  side: Side = if to % 2 == labels.size % 2 { :above } else { :below }
-  var all = List<Arc>()
-  for at, label in labels {
-    all.push(Arc { from: to - labels.size + at, to, label, side })
-  }
-
-  all
+fn share_arc(to: Size, back: Size, shares: Size, share: Share) -> Arc {
+  side: Side = if to % 2 == shares % 2 { :above } else { :below }
+  Arc { from: to - back, to, label: :share(share), side }
 }
 
 fn difference_arcs(depth: Depth, terms: [Int]) -> List<Arc> {
+  claim every arc in result { arc.row < depth and is_rung(arc, terms) }
+  claim every to in 1..terms.size { has_arc_into(result, 0, to) }
+
   var all = List<Arc>(), values = copy terms
   for row in 0..depth {
+    invariant values.size == terms.size - row
+    invariant every at, value in values { value == number_at(terms, row, at) }
+    invariant every arc in all { arc.row < depth and is_rung(arc, terms) }
+    invariant if row > 0 {
+      every to in 1..terms.size { has_arc_into(all, 0, to) }
+    }
+
     values = List.filled_by(values.size - 1, at => values[at + 1] - values[at])
     for from, gap in values {
-      all.push(Arc { from, to: from + 1, label: signed(gap), side: :below, row })
+      invariant every arc in all { arc.row < depth and is_rung(arc, terms) }
+      invariant every to in 1..if row == 0 { from + 1 } else { terms.size } {
+        has_arc_into(all, 0, to)
+      }
+
+      all.push(Arc { from, to: from + 1, label: :move(:plus(gap)), side: :below, row })
     }
   }
 
   all
 }
 
-fn move_label(move: Move) -> Text {
-  match move {
-    :plus(step) => signed(step)
-    :times(factor) => "×{number(factor)}"
+// Whether the arc joins two neighbors, and is labeled with their difference.
+spec fn is_rung(arc: Arc, terms: [Int]) -> Bool {
+  arc.to == arc.from + 1
+    and arc.to < terms.size - arc.row
+    and arc.label is :move(:plus(gap))
+    and gap == number_at(terms, arc.row + 1, arc.from)
+}
+
+pub fn Label.text(self) -> Text {
+  match self {
+    :move(:plus(step)) => signed(step)
+    :move(:times(factor)) => "×{number(factor)}"
+    :multiply_add(factor, offset) => "×{number(factor)}{extra(offset)}"
+    :share(Share { term, weight, offset, is_first }) =>
+      "{if is_first { "" } else { "+" }}{weighted(weight, term)}{extra(offset)}"
   }
 }
 

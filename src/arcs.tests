@@ -1,20 +1,23 @@
 import ./booklet { Booklet, Request }
 import ./reader { evaluate }
 
-fn labels(rule: Rule, terms: [Int]) -> Text { arcs(rule, terms).map(arc => arc.label).join(" | ") }
+fn labels(rule: Rule, terms: [Int]) -> Text {
+  arcs(rule, terms).map(arc => arc.label.text()).join(" | ")
+}
 
 test "labels" {
   expect labels(:multiply_add(2, -1), [2, 3, 5]) == "×2 −1 | ×2 −1"
   expect labels(:growing_factor(2), [1, 2, 6]) == "×2 | ×3"
   expect labels(:differences(2, -3), [1, 9, 14, 16]) == "+8 | +5 | +2 | −3 | −3"
   expect labels(:sum_of_two(1), [1, 3, 5, 9]) == "1 | +3 +1 | 3 | +5 +1"
+  expect labels(:strands(:times(2), :plus(-5)), [3, 40, 6, 35]) == "×2 | −5"
   expect labels(:weighted_sum(3, 1), [1, 2, 5]) == "3×1 | +2"
 }
 
 test "each strand has its own side" {
   expect arcs(:strands(:times(2), :plus(-5)), [3, 40, 6, 35]) == [
-    Arc { from: 0, to: 2, label: "×2", side: :above },
-    Arc { from: 1, to: 3, label: "−5", side: :below },
+    Arc { from: 0, to: 2, label: :move(:times(2)), side: :above },
+    Arc { from: 1, to: 3, label: :move(:plus(-5)), side: :below },
   ]
 }
 
@@ -25,16 +28,16 @@ fn check_arithmetic(rule: Rule, terms: [Int]) {
   expect all.any(arc => arc.row == 0 and arc.to == terms.size - 1)
   for in_row in all.chunks_by(arc => arc.row) {
     for into in in_row.chunks_by(arc => arc.to) {
-      written = into.map(arc => arc.label).join("")
+      written = into.map(arc => arc.label.text()).join("")
       if into.size == 1 {
         expect evaluate("{values[into[0].from]}{written}") == values[into[0].to]
       } else {
         expect evaluate(written) == values[into[0].to]
-        expect into.all(arc => arc.label.contains("{values[arc.from]}"))
+        expect into.all(arc => arc.label.text().contains("{values[arc.from]}"))
       }
     }
 
-    if rule is :differences(_, _) { values = in_row.map(arc => evaluate(arc.label)) }
+    if rule is :differences(_, _) { values = in_row.map(arc => evaluate(arc.label.text())) }
   }
 
   if rule is :differences(_, constant) { expect values.all(value => value == constant) }
@@ -44,5 +47,24 @@ test "the arithmetic on every arc is right" (seed: Int) {
   made = Booklet(Request { seed, count: 18 })
   for puzzle in made.puzzles + made.surprises.map(found => found.puzzle) {
     check_arithmetic(puzzle.rule, puzzle.terms())
+  }
+}
+
+// The proofs end at a label's numbers, and this takes them on to its text.
+test "a label's text says what its numbers mean" {
+  for a in -12..=12 {
+    expect evaluate("7{Label.move(:plus(a)).text()}") == 7 + a
+    expect evaluate("7{Label.move(:times(a)).text()}") == 7 * a
+    for offset in -3..=3 {
+      expect evaluate("7{Label.multiply_add(a, offset).text()}") == 7 * a + offset
+    }
+  }
+
+  for weight in 1..=3 {
+    for offset in -3..=3 {
+      first = Label.share(Share { term: 5, weight, is_first: true })
+      second = Label.share(Share { term: 7, weight, offset })
+      expect evaluate("{first.text()}{second.text()}") == weight * 12 + offset
+    }
   }
 }

@@ -87,12 +87,12 @@ pub fn Rule.continued(self, start: [Term], size: Size) -> List<Term> {
 // What the rules mean, for claims. This is kept apart from `predict`, and in exact arithmetic.
 
 // Whether the rule accounts for the first `size` terms.
-pub spec fn fits(rule: Rule, terms: [Term], size: Int) -> Bool {
+pub spec fn fits(rule: Rule, terms: [Int], size: Int) -> Bool {
   size <= terms.size
     and every at in rule.starting_terms()..size { terms[at] == expected(rule, terms, at) }
 }
 
-pub spec fn expected(rule: Rule, terms: [Term], at: Int) -> Int {
+pub spec fn expected(rule: Rule, terms: [Int], at: Int) -> Int {
   previous = term_at(terms, at - 1)
   two_back = term_at(terms, at - 2)
   match rule {
@@ -112,20 +112,20 @@ pub spec fn expected(rule: Rule, terms: [Term], at: Int) -> Int {
   }
 }
 
-spec fn moved(term: Int, move: Move) -> Int {
+pub spec fn moved(term: Int, move: Move) -> Int {
   match move {
     :plus(step) => term + step
     :times(factor) => term * factor
   }
 }
 
-spec fn term_at(terms: [Term], at: Int) -> Int {
+spec fn term_at(terms: [Int], at: Int) -> Int {
   if 0 <= at < terms.size { terms[at] } else { 0 }
 }
 
-spec fn gap(terms: [Term], at: Int) -> Int { term_at(terms, at) - term_at(terms, at - 1) }
-spec fn second_gap(terms: [Term], at: Int) -> Int { gap(terms, at) - gap(terms, at - 1) }
+spec fn gap(terms: [Int], at: Int) -> Int { term_at(terms, at) - term_at(terms, at - 1) }
+spec fn second_gap(terms: [Int], at: Int) -> Int { gap(terms, at) - gap(terms, at - 1) }
 
-spec fn third_gap(terms: [Term], at: Int) -> Int {
+spec fn third_gap(terms: [Int], at: Int) -> Int {
   second_gap(terms, at) - second_gap(terms, at - 1)
 }

@@ -25,7 +25,7 @@ pub fn diagram(cells: [Cell], arcs: [Arc]) -> Block {
   for arc in arcs {
     curve = curve_of(arc, nesting(arc, arcs), pitch, top)
     lines.push(arrow(curve, color(arc)))
-    labels.push(label(curve, arc.label, color(arc)))
+    labels.push(label(curve, arc.label.text(), color(arc)))
   }
 
   for at, cell in cells {

@@ -80,7 +80,7 @@ fn broken_pattern(surprise: Surprise) -> Block {
   lines = wording.describe_surprise(surprise)
   paper.stack([
     paper.sentence(lines[0]),
-    diagram(cells, arcs(pattern.rule, cells[..pattern.agreed + 1].map(cell => cell.number))),
+    diagram(cells, arcs(pattern.rule, surprise.pattern_terms())),
     paper.sentence(lines[1]),
     paper.sentence(lines[2]),
   ])

@@ -35,8 +35,9 @@ test "the key shows every term and answer, and every arc's label" {
   sources = pages(made, :key)
   expect tile_labels(sources)
     == made.puzzles.flat_map(puzzle => puzzle.terms().map(term => "{term}"))
-  expect texts(sources, "paint-order")
-    == made.puzzles.flat_map(puzzle => arcs(puzzle.rule, puzzle.terms()).map(arc => arc.label))
+  expect texts(sources, "paint-order") == made.puzzles.flat_map(
+    puzzle => arcs(puzzle.rule, puzzle.terms()).map(arc => arc.label.text())
+  )
 }
 
 test "the bonus page puts the wrong guess just before the real term" {
@@ -101,7 +102,8 @@ fn check_arcs(block: [Element], tiles: [Plate], rule: Rule) {
   terms = numbers_on(tiles)
   tracing.check_arithmetic(drawn, terms, reader.kind_of(wording.describe(rule)))
   expect drawn.map(arc => (arc.row, arc.from, arc.to, arc.label, arc.is_above))
-    == arcs(rule, terms).map(arc => (arc.row, arc.from, arc.to, arc.label, arc.side == :above))
+    == arcs(rule, terms)
+      .map(arc => (arc.row, arc.from, arc.to, arc.label.text(), arc.side == :above))
 }
 
 fn check_sheet(made: Booklet) {

@@ -49,7 +49,11 @@ pub fn Puzzle.of(sequence: [Term], fewest_shown: Size = opening_size) -> Puzzle?
 pub fn Puzzle.grade(self) -> Grade { family(@rule).grade }
 
 // Returns the shown terms and then the answer.
-pub fn Puzzle.terms(self) -> List<Term> { @shown + [@answer] }
+pub fn Puzzle.terms(self) -> List<Term> {
+  claim result == @shown + [@answer] and fits(@rule, result, result.size)
+
+  @shown + [@answer]
+}
 
 // Returns the rule for the key, or none if these terms aren't a fair question with this answer.
 fn fair_rule(shown: [Term], answer: Term) -> Rule? {

@@ -1,5 +1,5 @@
 // Patterns that hold for long enough to be trusted, and then break.
-import ./catalog { Term }
+import ./catalog { Term, fits }
 import ./drafting { longest_sequence }
 import ./fitting { can_fit }
 import ./grading { defining_terms, is_confirmed, rank }
@@ -29,6 +29,15 @@ pub fn surprises_near(sequence: [Term]) -> List<Surprise> {
 
 // Returns how many terms confirmed the pattern before it broke.
 pub fn Surprise.confirmations(self) -> Int { @pattern.agreed - defining_terms(@pattern.rule) }
+
+// Returns the terms that the pattern gets right, and then its wrong guess.
+pub fn Surprise.pattern_terms(self) -> List<Int> {
+  claim result.size == @pattern.agreed + 1 and fits(@pattern.rule, result, result.size)
+
+  var terms: List<Int> = copy @puzzle.shown[..@pattern.agreed]
+  terms.push(@pattern.predicted)
+  terms
+}
 
 fn surprises_in(sequence: [Term]) -> List<Surprise> {
   long_rivals(sequence).filter_map(rival => {
