@@ -32,15 +32,59 @@ pub data RanOut { grade: Grade, found: Int, wanted: Int }
 
 // The puzzles run from easy to hard. The same request always gives the same booklet.
 pub fn Booklet.new(request: Request) -> Booklet {
+  claim if succeeds { result.request == request and is_varied(result.surprises) }
+  claim if succeeds {
+    result.puzzles.size == request.count
+      and has_grades_asked_for(result.puzzles, request)
+      and is_easiest_first(result.puzzles)
+      and every puzzle in result.puzzles { 5 <= puzzle.shown.size <= 9 }
+  }
+
   var rng = random.new(request.seed), used = Used {}, puzzles = List<Puzzle>()
 
   // These go first, since a long list of puzzles could use up every opening that they need.
   surprises = choose_surprises(edit used, edit rng)
-  for grade in Grade.all {
+  for done, grade in Grade.all {
+    invariant every puzzle in puzzles {
+      Int(puzzle.grade()) < done and request.share(puzzle.grade()) > 0
+    }
+
+    invariant is_easiest_first(puzzles)
+    invariant every other: Grade {
+      count_of(other, puzzles) == if Int(other) < done { request.share(other) } else { 0 }
+    }
+
+    invariant puzzles.size
+      == count_of(:easy, puzzles) + count_of(:medium, puzzles) + count_of(:hard, puzzles)
+
     puzzles.append(choose_puzzles(grade, request.share(grade), edit used, edit rng))
   }
 
   Booklet { request, puzzles, surprises }
+}
+
+spec fn has_grades_asked_for(puzzles: [Puzzle], request: Request) -> Bool {
+  if request.grade is some(only) {
+    return every puzzle in puzzles { puzzle.grade() == only }
+  }
+
+  hard = count_of(:hard, puzzles)
+  hard <= count_of(:medium, puzzles) <= count_of(:easy, puzzles) <= hard + 1
+}
+
+spec fn count_of(grade: Grade, puzzles: [Puzzle]) -> Int {
+  puzzles.count(puzzle => puzzle.grade() == grade)
+}
+
+spec fn is_easiest_first(puzzles: [Puzzle]) -> Bool {
+  every at in 1..puzzles.size { Int(puzzles[at - 1].grade()) <= Int(puzzles[at].grade()) }
+}
+
+// Whether there are at most four patterns, each of a different kind.
+spec fn is_varied(surprises: [Surprise]) -> Bool {
+  surprises.size <= 4 and every at in 0..surprises.size, earlier in 0..at {
+    grading.family(surprises[earlier].pattern.rule) != grading.family(surprises[at].pattern.rule)
+  }
 }
 
 fn Request.share(self, grade: Grade) -> Int {
@@ -53,11 +97,20 @@ fn Request.share(self, grade: Grade) -> Int {
 
 // The grade's families take turns, so none comes twice before all have come once.
 fn choose_puzzles(grade: Grade, wanted: Int, edit used: Used, edit rng: Rng) -> List<Puzzle> {
+  claim if succeeds { result.size == max(wanted, 0) }
+  claim if succeeds { all_suit(result, grade) }
+
   var families = Family.all.filter(family => family.grade == grade), puzzles = List<Puzzle>()
   while puzzles.size < wanted {
+    invariant all_suit(puzzles, grade)
+    invariant every family in families { family.grade == grade }
+
     if families.is_empty() { fail RanOut { grade, found: puzzles.size, wanted } }
     rng.shuffle(edit families)
     for family in copy families {
+      invariant all_suit(puzzles, grade)
+      invariant every other in families { other.grade == grade }
+
       if puzzles.size == wanted { break }
       if new_puzzle(family, edit used, edit rng) is some(found) {
         puzzles.push(found)
@@ -70,7 +123,13 @@ fn choose_puzzles(grade: Grade, wanted: Int, edit used: Used, edit rng: Rng) -> 
   puzzles
 }
 
+spec fn all_suit(puzzles: [Puzzle], grade: Grade) -> Bool {
+  every puzzle in puzzles { puzzle.grade() == grade and puzzle.shown.size <= 9 }
+}
+
 fn new_puzzle(family: Family, edit used: Used, edit rng: Rng) -> Puzzle? {
+  claim if result is some(puzzle) { puzzle.grade() == family.grade and puzzle.shown.size <= 9 }
+
   for attempt in 0..attempts_per_puzzle {
     found = Puzzle.of(drafting.draft(family, edit rng)) else continue
     if grading.family(found.rule) != family { continue }
@@ -87,6 +146,8 @@ fn new_puzzle(family: Family, edit used: Used, edit rng: Rng) -> Puzzle? {
 // Saves the long agreements from a batch of drafts, and picks the most convincing. No two have the
 // same kind of pattern, and at most two have the same kind of real rule, if that fills the page.
 fn choose_surprises(edit used: Used, edit rng: Rng) -> List<Surprise> {
+  claim is_varied(result)
+
   var saved = List<Surprise>(), chosen = List<Surprise>()
   for family in Family.all {
     for _ in 0..bonus_drafts_per_family {

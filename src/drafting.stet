@@ -10,6 +10,8 @@ pub const longest_sequence = 10
 // Returns a sequence that follows a random rule of this family. It may be too short to use, or
 // follow a simpler rule as well.
 pub fn draft(family: Family, edit rng: Rng) -> List<Term> {
+  claim result.size <= longest_sequence
+
   (rule, start) = draft_rule(family, edit rng)
   rule.continued(start, longest_sequence)
 }
