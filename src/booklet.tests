@@ -60,3 +60,28 @@ test "a sheet doesn't use one rule twice while there are others" {
   puzzles = Booklet(Request { seed: each(0..20), count: 18 }).puzzles
   expect Set.of(puzzles.map(found => found.rule)).size == 18
 }
+
+test "even a crowded booklet repeats no four terms, counting the answers" (seed: Int) {
+  made = Booklet(Request { seed, count: 900 })
+  var owners = Map<List<Term>, Size>()
+  sequences = made.surprises.map(found => found.puzzle.shown)
+    + made.puzzles.map(found => found.shown + [found.answer])
+  for at, terms in sequences {
+    for start in 0..=terms.size - 4 {
+      expect owners.get_or_insert(copy terms[start..start + 4], at) == at
+    }
+  }
+}
+
+test "within a grade, each kind of rule comes once in every round" (seed: Int, grade: Grade) {
+  kinds = Set.of(Family.all.filter(family => family.grade == grade))
+  puzzles = Booklet(Request { seed, count: 3 * kinds.size, grade }).puzzles
+  for round in puzzles.chunks(kinds.size) {
+    expect Set.of(round.map(found => grading.family(found.rule))) == kinds
+  }
+}
+
+test "the bonus page depends only on the seed" (seed: Int, count: SmallCount, grade: Grade?) {
+  expect Booklet(Request { seed, count, grade }).surprises
+    == Booklet(Request { seed, count: 1 }).surprises
+}

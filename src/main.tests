@@ -95,3 +95,56 @@ test "it says so if the pages can't be saved" with scenarios {
     expect failed.exit_code == 3 and failed.stdout == "" and failed.stderr.contains("taken")
   })
 }
+
+// The folder has to hold this booklet's pages, and no others with such names.
+fn check_saved(request: Request, saved: CommandResult) {
+  made = Booklet(request)
+  var names = ""
+  for (part, name) in [(Part.puzzles, "puzzles"), (Part.key, "key"), (Part.bonus, "bonus")] {
+    pages = pictures.pages(made, part)
+    for number in 1..=12 {
+      expect read_file("week/{name}-{number}.svg") == pages.get(number - 1)
+      if number <= pages.size { names.add("{name}-{number}.svg\n") }
+    }
+  }
+
+  expect saved == CommandResult { stdout: names }
+}
+
+test "each page is saved under its own name" with scenarios {
+  with_tool(() => {
+    check_saved(Request { seed: 4, count: 26 }, run_command("--seed 4 -n 26 --out week"))
+  })
+}
+
+test "running it again mends a save that was stopped or failed" with scenarios {
+  with_tool(() => {
+    expect run_command("--seed 1 -n 26 --out week").exit_code == 0
+    request = Request { seed: 2, count: 2 }
+
+    // Pages aren't synced, since they can be made again, so a power cut may undo even a good run.
+    first = simulate(except: [:power_loss], () => run_command("--seed 2 -n 2 --out week"))
+    if first.exit_code == 0 { check_saved(request, first) }
+    check_saved(request, run_command("--seed 2 -n 2 --out week"))
+  })
+}
+
+test "a file that only looks like a page is left alone" with scenarios {
+  with_tool(() => {
+    expect run_command("--seed 1 -n 26 --out week").exit_code == 0
+    name = each("key-2027.svg", "key-02.svg", "key-2.svg.bak", "my-key-2.svg")
+    write_file("week/{name}", "mine")
+    expect run_command("--seed 2 -n 2 --out week").exit_code == 0
+    expect read_file("week/{name}") == "mine"
+  })
+}
+
+test "a booklet that can't be made leaves the saved one as it was" with scenarios {
+  with_tool(() => {
+    saved = run_command("--seed 1 -n 2 --out week")
+    failed = run_command("--seed 1 -n 5000 --grade easy --out week")
+    expect failed.exit_code == 1 and failed.stdout == ""
+    expect failed.stderr.contains("needed 5000 different easy puzzles")
+    check_saved(Request { seed: 1, count: 2 }, saved)
+  })
+}
