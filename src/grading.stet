@@ -1,5 +1,5 @@
 // How simple each rule is, and how many terms it takes to trust it.
-import ./catalog { Move, Rule, Term, fits }
+import ./catalog { Move, Rule, Term, Weight, fits }
 
 pub type Grade = easy | medium | hard
 
@@ -104,7 +104,58 @@ proof fn one_solution(x: Int, y: Int, a: Int, b: Int, c: Int, d: Int) {
   prove y * (a * d - b * c) == (x * c + y * d) * a - (x * a + y * b) * c
 }
 
-spec fn has_same_form(a: Rule, b: Rule) -> Bool {
+// A weighted sum that begins with a steady ratio is really just multiplying, by a whole number.
+pub proof fn steady_sum_multiplies(older: Weight, newer: Weight, terms: [Term]) {
+  require terms.size >= 3 and fits(:weighted_sum(older, newer), terms, terms.size)
+  require terms[1] * terms[1] == terms[0] * terms[2]
+  claim fits(:repeat(:times(terms[1] / terms[0])), terms, terms.size)
+
+  a = terms[0]
+  b = terms[1]
+  ratio = b / a
+  left = b % a
+  prove terms[2] == older * a + newer * b
+  prove b * b == a * (older * a + newer * b)
+  prove b == ratio * a + left
+  prove left * left
+    == a * ((older + newer * ratio - ratio * ratio) * a + (newer - 2 * ratio) * left)
+  no_fraction(left, a, older + newer * ratio - ratio * ratio, newer - 2 * ratio)
+  prove a * a * (ratio * ratio - older - newer * ratio) == 0
+  prove ratio * ratio == older + newer * ratio
+  keeps_ratio(older, newer, ratio, terms, terms.size)
+}
+
+// No fraction between 0 and 1 solves x² = p + qx, since it could be reduced forever.
+proof fn no_fraction(top: Int, bottom: Int, p: Int, q: Int) {
+  require 0 <= top < bottom and top * top == bottom * (p * bottom + q * top)
+  claim top == 0
+  decreases bottom
+
+  if top > 0 {
+    smaller = p * bottom + q * top
+    prove 0 < smaller < top
+    prove smaller * smaller == p * (bottom * smaller) + q * top * smaller
+    prove smaller * smaller == top * (p * top + q * smaller)
+    no_fraction(smaller, top, p, q)
+  }
+}
+
+proof fn keeps_ratio(older: Weight, newer: Weight, ratio: Int, terms: [Term], size: Int) {
+  require 2 <= size <= terms.size and fits(:weighted_sum(older, newer), terms, terms.size)
+  require terms[1] == terms[0] * ratio and ratio * ratio == older + newer * ratio
+  claim every at in 1..size { terms[at] == terms[at - 1] * ratio }
+  decreases size
+
+  if size > 2 {
+    keeps_ratio(older, newer, ratio, terms, size - 1)
+    prove terms[size - 2] == terms[size - 3] * ratio
+    prove terms[size - 1] == older * terms[size - 3] + newer * terms[size - 2]
+    prove terms[size - 1] == terms[size - 3] * (older + newer * ratio)
+    prove terms[size - 1] == terms[size - 2] * ratio
+  }
+}
+
+pub spec fn has_same_form(a: Rule, b: Rule) -> Bool {
   match (a, b) {
     (:alternate(p, q), :alternate(r, s)) | (:strands(p, q), :strands(r, s)) =>
       is_same_operation(p, r) and is_same_operation(q, s)

@@ -1,7 +1,7 @@
 // A puzzle with just one answer. Only this module can make one.
 import ./catalog { Rule, Term, expected, fits }
 import ./fitting { agreement, can_fit, candidates, opening_size }
-import ./grading { Grade, defining_terms, family, is_confirmed, rank }
+import ./grading { Grade, defining_terms, family, has_same_form, is_confirmed, rank }
 
 pub type Puzzle {
   pub readonly shown: List<Term>,
@@ -87,4 +87,24 @@ pub proof fn no_pupil_is_wronged(puzzle: Puzzle, theirs: Rule) {
   // There's such a rule to find, with two terms to spare for checking it.
   claim fits(puzzle.rule, puzzle.shown, puzzle.shown.size)
   claim puzzle.shown.size >= defining_terms(puzzle.rule) + 2
+
+  // Where two moves take turns, each has two terms of its own.
+  claim if puzzle.rule is :alternate(_, _) | :strands(_, _) {
+    puzzle.shown.size >= defining_terms(puzzle.rule) + 4
+  }
+}
+
+// The spare terms only confirm the key's rule, since those before them leave no choice of its
+// numbers. The two cases that `defining_terms_are_enough` leaves out never reach the key.
+pub proof fn spare_terms_only_confirm(puzzle: Puzzle, theirs: Rule) {
+  require has_same_form(puzzle.rule, theirs)
+  require fits(theirs, puzzle.shown, defining_terms(puzzle.rule))
+  claim theirs == puzzle.rule
+
+  terms = puzzle.shown
+  if puzzle.rule is :weighted_sum(older, newer) and terms[1] * terms[1] == terms[0] * terms[2] {
+    grading.steady_sum_multiplies(older, newer, terms)
+  }
+
+  grading.defining_terms_are_enough(puzzle.rule, theirs, terms)
 }
