@@ -35,7 +35,6 @@ pub fn arcs(rule: Rule, terms: [Int]) -> List<Arc> {
   for to in rule.starting_terms()..terms.size {
     invariant every arc in all { arc.to < to and is_right(arc, all, terms) }
     invariant every arc in all { illustrates(arc, rule) }
-    invariant every done in rule.starting_terms()..to { has_arc_into(all, 0, done) }
 
     all.append(arcs_into(to, rule, terms))
   }
@@ -144,14 +143,12 @@ fn difference_arcs(depth: Depth, terms: [Int]) -> List<Arc> {
   for row in 0..depth {
     invariant values.size == terms.size - row
     invariant every at, value in values { value == number_at(terms, row, at) }
-    invariant every arc in all { arc.row < depth and is_rung(arc, terms) }
     invariant if row > 0 {
       every to in 1..terms.size { has_arc_into(all, 0, to) }
     }
 
     values = List.filled_by(values.size - 1, at => values[at + 1] - values[at])
     for from, gap in values {
-      invariant every arc in all { arc.row < depth and is_rung(arc, terms) }
       invariant every to in 1..if row == 0 { from + 1 } else { terms.size } {
         has_arc_into(all, 0, to)
       }

@@ -108,9 +108,6 @@ fn choose_puzzles(grade: Grade, wanted: Int, edit used: Used, edit rng: Rng) -> 
     if families.is_empty() { fail RanOut { grade, found: puzzles.size, wanted } }
     rng.shuffle(edit families)
     for family in copy families {
-      invariant all_suit(puzzles, grade)
-      invariant every other in families { other.grade == grade }
-
       if puzzles.size == wanted { break }
       if new_puzzle(family, edit used, edit rng) is some(found) {
         puzzles.push(found)

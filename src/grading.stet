@@ -114,14 +114,10 @@ pub proof fn steady_sum_multiplies(older: Weight, newer: Weight, terms: [Term]) 
   b = terms[1]
   ratio = b / a
   left = b % a
-  prove terms[2] == older * a + newer * b
+
+  // The ratio solves x² = older + newer × x, so its fractional part solves an equation like that.
   prove b * b == a * (older * a + newer * b)
-  prove b == ratio * a + left
-  prove left * left
-    == a * ((older + newer * ratio - ratio * ratio) * a + (newer - 2 * ratio) * left)
   no_fraction(left, a, older + newer * ratio - ratio * ratio, newer - 2 * ratio)
-  prove a * a * (ratio * ratio - older - newer * ratio) == 0
-  prove ratio * ratio == older + newer * ratio
   keeps_ratio(older, newer, ratio, terms, terms.size)
 }
 
@@ -133,9 +129,9 @@ proof fn no_fraction(top: Int, bottom: Int, p: Int, q: Int) {
 
   if top > 0 {
     smaller = p * bottom + q * top
-    prove 0 < smaller < top
-    prove smaller * smaller == p * (bottom * smaller) + q * top * smaller
-    prove smaller * smaller == top * (p * top + q * smaller)
+
+    // This is the same fraction, in lower terms.
+    prove smaller * bottom == top * top and 0 < smaller < top
     no_fraction(smaller, top, p, q)
   }
 }
@@ -146,13 +142,7 @@ proof fn keeps_ratio(older: Weight, newer: Weight, ratio: Int, terms: [Term], si
   claim every at in 1..size { terms[at] == terms[at - 1] * ratio }
   decreases size
 
-  if size > 2 {
-    keeps_ratio(older, newer, ratio, terms, size - 1)
-    prove terms[size - 2] == terms[size - 3] * ratio
-    prove terms[size - 1] == older * terms[size - 3] + newer * terms[size - 2]
-    prove terms[size - 1] == terms[size - 3] * (older + newer * ratio)
-    prove terms[size - 1] == terms[size - 2] * ratio
-  }
+  if size > 2 { keeps_ratio(older, newer, ratio, terms, size - 1) }
 }
 
 pub spec fn has_same_form(a: Rule, b: Rule) -> Bool {
