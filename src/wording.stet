@@ -31,7 +31,7 @@ pub fn describe(rule: Rule) -> Text {
 
 // Says which rival the puzzle's terms ruled out last.
 pub fn describe_rival(puzzle: Puzzle) -> Text {
-  rival = rivals.closest_rival(puzzle.shown) else return "No rival rule fits even the first terms."
+  rival = rivals.closest_rival(puzzle.shown) else panic("there's proved to be a rival")
   "Ruled out: “{describe(rival.rule)}” Term {rival.agreed + 1} would be {number(rival.predicted)}."
 }
 
