@@ -13,7 +13,7 @@
 3. Nobody has to guess a rule: at least two shown terms confirm it, beyond those that define it.
 4. No puzzle is graded harder than the simplest rule that fits it, and that's the rule the key explains.
 5. A pattern on the bonus page really holds for as long as the page says, and really breaks there.
-6. The arithmetic on every arc in the key is right.
+6. The arithmetic on every arc, in the key and on the bonus page, is right for the numbers that it's drawn between.
 
 ## Other rules that a user would notice
 - A puzzle shows five to nine terms. Five is the least, since endless rules of fourth differences fit any four.
@@ -22,6 +22,7 @@
 - Within a grade the kinds of rule take turns, and a rule that hasn't been used is preferred.
 - No two sequences in a booklet share four terms in a row, so neither a puzzle nor the bonus page gives away another's answer.
 - The bonus page has up to four patterns, each of a different kind. It prefers terms up to 200, and then the patterns that were confirmed most often. It depends only on the seed, and comes from drafts of its own and not from the sheet's puzzles.
+- A rival is a rule that fits the terms that would define it, gets at least one term right beyond those that it starts from, and then disagrees with a shown term.
 - The rival that the key names is the one that fitted the most terms before it disagreed, or the simplest of those. Its prediction may be negative.
 - Pages are saved one at a time, so a run that's stopped or fails can leave pages of two booklets in the folder. Running it again mends that.
 - Pages aren't synced to the disk, so a power cut soon after a run can lose them.

@@ -43,14 +43,32 @@ Nothing is promised about rules outside this list, such as the primes or multipl
 For every puzzle that the program can make:
 - Its terms and its answer are whole numbers from 1 to 9,999, and they follow the key's rule exactly.
 - Every rule in the catalog that fits the shown terms gives the same answer, whatever its numbers are.
-- At least two terms are shown beyond those that define the key's rule.
+- At least two terms are shown beyond those that define the key's rule, or four where two moves take turns. Once the rule's operations are known, the defining terms leave no choice of its numbers.
 - No rule that fits comes earlier in the list than the key's, or has an easier grade.
-- A bonus pattern fits at least five terms, and at least two more than define it, and then gives a number that isn't the next term. The real rule comes later in the list, and has all the guarantees above.
+- It has a rival, and the one that's found for the key breaks at the term and with the number that are given for it. No rival in the catalog lasts longer, or lasts as long and comes earlier in the list. NOTES.md says what counts as a rival.
 
-The search for rivals is proved to miss none. Each random draft is checked against them as the program runs. It's proved that a draft with a fair opening gives a puzzle, and that the puzzle shows the shortest such opening.
+A bonus pattern fits at least five terms, and enough to confirm it in the same way, and then gives a number that isn't the next term. It's the sequence's closest rival. The real rule comes later in the list, and has all the guarantees above.
 
-The list's order, its grades and its counts of defining terms are definitions that the proofs rely on. The counts are proved to be enough to fix a rule's numbers once its operations are known, apart from two cases: multiply-then-add from two equal terms, and a weighted sum whose first three terms have a steady ratio.
+For the arcs that are worked out for the key and the bonus page:
+- Each arc's arithmetic gives the number that it points to. Where several arcs make a sum, each quotes the term that it starts from, and together they add up.
+- Every term that the rule makes has an arc into it, including the answer and a pattern's wrong guess.
+- The arcs use the rule's own operations.
+
+A booklet that's made has as many puzzles as were asked for, easiest first, each showing five to nine terms. They're all of the grade that was asked for, or else shared evenly, with any left over going to the easier grades. It has at most four bonus patterns, each of a different kind.
+
+Each random draft is checked against its rivals as the program runs, by a search that's proved to miss none. It's proved that this check accepts any draft with a fair opening, and returns the shortest such opening that it's allowed to.
+
+### Where the proofs stop
+
+- They end at numbers and rules. Turning those into sentences, labels and drawings is only tested.
+- They take the table above as given: its order, its grades, its counts of defining terms, and how many terms each rule starts from. Tests compare those with a separate copy of the table.
+- They don't say that enough puzzles will be found, or any bonus patterns.
+- They're about runs that finish. Overflow and indexes are checked at run time, so a mistake there would stop the program, and not print a wrong number.
 
 ## What's only tested
 
-The wording of the rules, the arithmetic on the arcs, that the text and the pictures show the puzzles that were made, the choice and number of puzzles, and saving the files.
+- **The words.** A reader that knows only the sentences (src/reader.tests) follows each kind of rule on generated terms. It also follows every sentence of generated booklets, printed and saved, and has to reach the terms, the answer, the grade, the rival's wrong number and the bonus pattern's break.
+- **The pages.** The SVG is read back (src/svg.tests), and its numbers, badges, words and footers are compared with the booklet. Tiles have to keep apart and inside the margins. The width of text isn't measured, and no test renders a page.
+- **The drawn arcs.** Each is traced by its coordinates to its tiles and its label, and worked out from the label's text (src/tracing.tests), in the key and on the bonus page. That also checks that no row of differences is missing or incomplete.
+- **The choice of puzzles:** that the kinds take turns, that no two sequences share four terms in a row, that the bonus page is full and depends only on the seed, and that the same options make the same booklet. Which bonus patterns are preferred is checked for just one seed.
+- **The command and saving:** options, exit codes, each file's name and contents, which files are removed, and running again after a simulated kill or disk failure. test/run.sh saves 4,800 puzzles with the built program.
