@@ -61,7 +61,7 @@ Each random draft is checked against its rivals as the program runs, by a search
 ### Where the proofs stop
 
 - They end at numbers and rules. Turning those into sentences, labels and drawings is only tested.
-- They take the table above as given: its order, its grades, its counts of defining terms, and how many terms each rule starts from. Tests compare those with a separate copy of the table.
+- They take the table above as given: its order, its grades and its counts of defining terms. The same goes for how many terms each rule starts from, and how many confirm it. Tests compare all of those with a separate table.
 - They don't say that enough puzzles will be found, or any bonus patterns.
 - They're about runs that finish. Overflow and indexes are checked at run time, so a mistake there would stop the program, and not print a wrong number.
 
