@@ -1,5 +1,5 @@
 // These tests run the real main on a simulated machine.
-import server/scenarios { CommandResult, read_file, run_command, write_file }
+import server/scenarios { CommandResult, power_loss, read_file, run_command, write_file }
 
 fn with_tool(scene: fn()) { scenarios.run(main, autostart: false, scene) }
 
@@ -121,9 +121,7 @@ test "running it again mends a save that was stopped or failed" with scenarios {
   with_tool(() => {
     expect run_command("--seed 1 -n 26 --out week").exit_code == 0
     request = Request { seed: 2, count: 2 }
-
-    // Pages aren't synced, since they can be made again, so a power cut may undo even a good run.
-    first = simulate(except: [:power_loss], () => run_command("--seed 2 -n 2 --out week"))
+    first = simulate(() => run_command("--seed 2 -n 2 --out week"))
     if first.exit_code == 0 { check_saved(request, first) }
     check_saved(request, run_command("--seed 2 -n 2 --out week"))
   })
@@ -146,5 +144,14 @@ test "a booklet that can't be made leaves the saved one as it was" with scenario
     expect failed.exit_code == 1 and failed.stdout == ""
     expect failed.stderr.contains("needed 5000 different easy puzzles")
     check_saved(Request { seed: 1, count: 2 }, saved)
+  })
+}
+
+test "a booklet that was saved survives a power cut" with scenarios {
+  with_tool(() => {
+    expect run_command("--seed 1 -n 26 --out week").exit_code == 0
+    saved = run_command("--seed 2 -n 2 --out week")
+    power_loss()
+    check_saved(Request { seed: 2, count: 2 }, saved)
   })
 }
