@@ -25,5 +25,4 @@
 - A rival is a rule that fits the terms that would define it, gets at least one term right beyond those that it starts from, and then disagrees with a shown term.
 - The rival that the key names is the one that fitted the most terms before it disagreed, or the simplest of those. Its prediction may be negative.
 - Pages are saved one at a time, so a run that's stopped or fails can leave pages of two booklets in the folder. Running it again mends that.
-- Pages aren't synced to the disk, so a power cut soon after a run can lose them.
 - Extra pages are removed up to the first number that's missing. So a file such as key-2027.svg is safe, but if an old booklet's page was deleted by hand, its later pages can stay.

@@ -71,4 +71,4 @@ Each random draft is checked against its rivals as the program runs, by a search
 - **The pages.** The SVG is read back (src/svg.tests), and its numbers, badges, words and footers are compared with the booklet. Tiles have to keep apart and inside the margins. The width of text isn't measured, and no test renders a page.
 - **The drawn arcs.** Each is traced by its coordinates to its tiles and its label, and worked out from the label's text (src/tracing.tests), in the key and on the bonus page. That also checks that no row of differences is missing or incomplete.
 - **The choice of puzzles:** that the kinds take turns, that no two sequences share four terms in a row, that the bonus page is full and depends only on the seed, and that the same options make the same booklet. Which bonus patterns are preferred is checked for just one seed.
-- **The command and saving:** options, exit codes, each file's name and contents, which files are removed, and running again after a simulated kill or disk failure. test/run.sh saves 4,800 puzzles with the built program.
+- **The command and saving:** options, exit codes, each file's name and contents, which files are removed, and running again after a simulated kill, power cut or disk failure. test/run.sh saves 4,800 puzzles with the built program.

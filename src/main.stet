@@ -29,7 +29,7 @@ fn save_pages(made: Booklet, folder: Path) -> Text {
     pages = pictures.pages(made, part)
     for at, page in pages {
       name = page_name(part, at + 1)
-      io.save("{folder}/{name}", page, durable: false)
+      io.save("{folder}/{name}", page)
       names.add("{name}\n")
     }
 
@@ -45,9 +45,7 @@ fn remove_pages_from(first: Int, part: Part, folder: Path) {
   while io.exists("{folder}/{page_name(part, end)}") { end += 1 }
 
   // Going backward leaves no gap to hide pages from the next run, if this one is stopped.
-  for number in reverse first..end {
-    io.remove("{folder}/{page_name(part, number)}", durable: false)
-  }
+  for number in reverse first..end { io.remove("{folder}/{page_name(part, number)}") }
 }
 
 fn page_name(part: Part, number: Int) -> Text { "{part.name}-{number}.svg" }
