@@ -155,3 +155,20 @@ test "a booklet that was saved survives a power cut" with scenarios {
     check_saved(Request { seed: 2, count: 2 }, saved)
   })
 }
+
+test "somebody's own drawings aren't taken for old pages" with scenarios {
+  with_tool(() => {
+    write_file("week/key-2.svg", "<svg>a door key</svg>")
+    expect run_command("--seed 2 -n 2 --out week").exit_code == 0
+    expect read_file("week/key-2.svg") == "<svg>a door key</svg>"
+  })
+}
+
+test "it won't save a page over somebody's own drawing" with scenarios {
+  with_tool(() => {
+    write_file("week/key-1.svg", "<svg>a door key</svg>")
+    refused = run_command("--seed 2 -n 2 --out week")
+    expect read_file("week/key-1.svg") == "<svg>a door key</svg>"
+    expect refused.exit_code == 3 and refused.stdout == "" and refused.stderr.contains("key-1.svg")
+  })
+}
