@@ -1,5 +1,5 @@
 // These tests run the real main on a simulated machine.
-import server/scenarios { CommandResult, power_loss, read_file, run_command, write_file }
+import server/scenarios { CommandResult, main_host, power_loss, read_file, run_command, write_file }
 
 fn with_tool(scene: fn()) { scenarios.run(main, autostart: false, scene) }
 
@@ -170,5 +170,59 @@ test "it won't save a page over somebody's own drawing" with scenarios {
     refused = run_command("--seed 2 -n 2 --out week")
     expect read_file("week/key-1.svg") == "<svg>a door key</svg>"
     expect refused.exit_code == 3 and refused.stdout == "" and refused.stderr.contains("key-1.svg")
+  })
+}
+
+// Returns the name and contents of every file below the folder.
+fn files_in_week() -> Map<Text, List<u8>> {
+  main_host().edit_disk(disk => {
+    var found = Map<Text, List<u8>>()
+    for path, contents in disk.files {
+      if path.strip_prefix("week/") is some(name) { found[name] = contents }
+    }
+
+    found
+  })
+}
+
+type PageNumber = Int where 1 <= it <= 5
+type Belonging = drawing | empty_file | photo | renamed_page
+
+// Something of the tutor's that has a page's name.
+data Lookalike { part: Part, number: PageNumber, belonging: Belonging }
+
+fn Lookalike.name(self) -> Text { "{@part.name}-{@number}.svg" }
+
+fn Lookalike.contents(self) -> List<u8> {
+  match @belonging {
+    :drawing => copy "<svg><text>Page {@number} of 5</text></svg>".bytes
+    :empty_file => []
+    :photo => [0xff, 0xd8, 0xff]
+    :renamed_page =>
+      copy pictures.pages(Booklet(Request { seed: 3, count: 30 }), :key)[@number % 5].bytes
+  }
+}
+
+test "saving changes no file but a booklet's, and refuses only if another is in the way" (
+  lookalikes: [Lookalike; 2],
+  has_old_booklet: Bool,
+) with scenarios {
+  with_tool(() => {
+    if has_old_booklet {
+      expect run_command("--seed 1 -n 26 --out week").exit_code == 0
+    }
+
+    for file in lookalikes { write_file("week/{file.name()}", file.contents()) }
+    before = files_in_week()
+    saved = run_command("--seed 2 -n 8 --out week")
+    after = files_in_week()
+    for file in lookalikes { expect after.get(file.name()) == before.get(file.name()) }
+
+    made = Booklet(Request { seed: 2, count: 8 })
+    if lookalikes.any(file => file.number <= pictures.pages(made, file.part).size) {
+      expect saved.exit_code == 3 and after == before
+    } else {
+      expect saved.exit_code == 0
+    }
   })
 }
