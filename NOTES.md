@@ -14,6 +14,7 @@
 4. No puzzle is graded harder than the simplest rule that fits it, and that's the rule the key explains.
 5. A pattern on the bonus page really holds for as long as the page says, and really breaks there.
 6. The arithmetic on every arc, in the key and on the bonus page, is right for the numbers that it's drawn between.
+7. Saving never changes or removes a file that isn't a booklet's page.
 
 ## Other rules that a user would notice
 - A puzzle shows five to nine terms. Five is the least, since endless rules of fourth differences fit any four.
@@ -24,5 +25,6 @@
 - The bonus page has up to four patterns, each of a different kind. It prefers terms up to 200, and then the patterns that were confirmed most often. It depends only on the seed, and comes from drafts of its own and not from the sheet's puzzles.
 - A rival is a rule that fits the terms that would define it, gets at least one term right beyond those that it starts from, and then disagrees with a shown term.
 - The rival that the key names is the one that fitted the most terms before it disagreed, or the simplest of those. Its prediction may be negative.
+- A file counts as an old booklet's page if it has a page's name, and its footer has the options and that same page number. So a page that was edited in place is replaced, and one that was renamed to keep it, as key-2027.svg, is safe.
 - Pages are saved one at a time, so a run that's stopped or fails can leave pages of two booklets in the folder. Running it again mends that.
-- Extra pages are removed up to the first number that's missing. So a file such as key-2027.svg is safe, but if an old booklet's page was deleted by hand, its later pages can stay.
+- Extra pages are removed up to the first number that's missing. So if an old booklet's page was deleted by hand, its later pages can stay.

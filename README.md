@@ -10,7 +10,7 @@ Makes number sequence puzzles that have just one answer. It builds a rule, fits 
     out/what-comes-next --seed 7 --count 6 --grade hard
     out/what-comes-next --seed 7 --out tmp/week-1      # save A4 pages of SVG
 
-`--out` saves puzzles-1.svg, key-1.svg, bonus-1.svg and any further pages, and prints their names. It replaces a booklet that's already in that folder, and removes that one's extra pages. Every page ends with the options that make it again.
+`--out` saves puzzles-1.svg, key-1.svg, bonus-1.svg and any further pages, and prints their names. It replaces a booklet that's already in that folder, and removes that one's extra pages. It leaves all other files alone, and saves nothing if one of them has a name that a page needs. Every page ends with the options that make it again.
 
 It exits with 1 if it can't find that many different puzzles (there are about 1,800 easy ones, and more of the others), 2 for a wrong option, and 3 if it can't write.
 

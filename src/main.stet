@@ -21,31 +21,53 @@ Options is cli.Cli {
 // A seed that the program picks is short enough to type again.
 const fresh_seeds = 1_000_000
 
+data Page { name: Text, source: Text }
+
+// Something that isn't a booklet's has the name that a page needs.
+data InTheWay { name: Text }
+
 // Returns the names of the files that it saved, one on each line.
 fn save_pages(made: Booklet, folder: Path) -> Text {
   io.make_folders(folder)
-  var names = ""
+  var pages = List<Page>(), old_names = List<Text>()
   for part in Part.all {
-    pages = pictures.pages(made, part)
-    for at, page in pages {
-      name = page_name(part, at + 1)
-      io.save("{folder}/{name}", page)
-      names.add("{name}\n")
+    for at, source in pictures.pages(made, part) {
+      pages.push(Page { name: page_name(part, at + 1), source })
     }
 
-    remove_pages_from(pages.size + 1, part, folder)
+    old_names.append(saved_pages(part, folder))
+  }
+
+  for page in pages {
+    if not old_names.has(page.name) and io.stat_no_follow("{folder}/{page.name}") is not none {
+      fail InTheWay { name: page.name }
+    }
+  }
+
+  for page in pages { io.save("{folder}/{page.name}", page.source) }
+
+  // Going backward leaves no gap to hide pages from the next run, if this one is stopped.
+  for name in reverse old_names {
+    if not pages.any(page => page.name == name) { io.remove("{folder}/{name}") }
+  }
+
+  pages.map(page => "{page.name}\n").join("")
+}
+
+// Returns the names of the pages that an earlier run saved in the folder.
+fn saved_pages(part: Part, folder: Path) -> List<Text> {
+  var names = List<Text>(), number = 1
+  while io.exists("{folder}/{page_name(part, number)}") {
+    name = page_name(part, number)
+    if holds_page("{folder}/{name}", number) { names.push(name) }
+    number += 1
   }
 
   names
 }
 
-// A longer booklet that was saved here before would otherwise leave pages that don't match.
-fn remove_pages_from(first: Int, part: Part, folder: Path) {
-  var end = first
-  while io.exists("{folder}/{page_name(part, end)}") { end += 1 }
-
-  // Going backward leaves no gap to hide pages from the next run, if this one is stopped.
-  for number in reverse first..end { io.remove("{folder}/{page_name(part, number)}") }
+fn holds_page(path: Path, number: Int) -> Bool {
+  io.stat_no_follow(path)?.kind == :file and pictures.is_page(io.read(path), number)
 }
 
 fn page_name(part: Part, number: Int) -> Text { "{part.name}-{number}.svg" }
@@ -66,7 +88,13 @@ fn main() -> u8 {
   }
 
   deliver(made, options.out) catch e {
-    return io.report(3, "what-comes-next: the output is incomplete: {e}")
+    return match e {
+      InTheWay(file) => io.report(
+        3,
+        "what-comes-next: nothing was saved, because {file.name} in that folder isn't a booklet's page. Move it, or choose another folder.",
+      )
+      io.Error(reason) => io.report(3, "what-comes-next: the output is incomplete: {reason}")
+    }
   }
 
   0
