@@ -1,5 +1,7 @@
 // These tests run the real main on a simulated machine.
-import server/scenarios { CommandResult, main_host, power_loss, read_file, run_command, write_file }
+import server/scenarios {
+  CommandResult, main_host, power_loss, read_file, remove_file, run_command, write_file,
+}
 
 fn with_tool(scene: fn()) { scenarios.run(main, autostart: false, scene) }
 
@@ -224,5 +226,13 @@ test "saving changes no file but a booklet's, and refuses only if another is in 
     } else {
       expect saved.exit_code == 0
     }
+  })
+}
+
+test "old pages are removed even if one before them was deleted by hand" with scenarios {
+  with_tool(() => {
+    expect run_command("--seed 1 -n 26 --out week").stdout.contains("key-4.svg\n")
+    remove_file("week/key-3.svg")
+    check_saved(Request { seed: 2, count: 2 }, run_command("--seed 2 -n 2 --out week"))
   })
 }
