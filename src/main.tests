@@ -236,3 +236,19 @@ test "old pages are removed even if one before them was deleted by hand" with sc
     check_saved(Request { seed: 2, count: 2 }, run_command("--seed 2 -n 2 --out week"))
   })
 }
+
+test "whatever is left of an old booklet, the folder ends up with just the new one" with scenarios {
+  with_tool(() => {
+    expect run_command("--seed 1 -n 26 --out week").exit_code == 0
+    for number in 1..=4 {
+      if each(false, true) {
+        for part in Part.all { remove_file("week/{part.name}-{number}.svg") }
+      }
+    }
+
+    count = each(2, 13)
+    saved = run_command("--seed 2 -n {count} --out week")
+    check_saved(Request { seed: 2, count }, saved)
+    expect Set.of(files_in_week().keys()) == Set.of(saved.stdout.lines().map(name => "{name}"))
+  })
+}
