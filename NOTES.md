@@ -27,4 +27,3 @@
 - The rival that the key names is the one that fitted the most terms before it disagreed, or the simplest of those. Its prediction may be negative.
 - A file counts as an old booklet's page if it has a page's name, and its footer has the options and that same page number. So a page that was edited in place is replaced, and one that was renamed to keep it, as key-2027.svg, is safe.
 - Pages are saved one at a time, so a run that's stopped or fails can leave pages of two booklets in the folder. Running it again mends that.
-- Extra pages are removed up to the first number that's missing. So if an old booklet's page was deleted by hand, its later pages can stay.

@@ -21,56 +21,47 @@ Options is cli.Cli {
 // A seed that the program picks is short enough to type again.
 const fresh_seeds = 1_000_000
 
-data Page { name: Text, source: Text }
-
 // Something that isn't a booklet's has the name that a page needs.
 data InTheWay { name: Text }
 
 // Returns the names of the files that it saved, one on each line.
 fn save_pages(made: Booklet, folder: Path) -> Text {
-  io.make_folders(folder)
-  var pages = List<Page>(), old_names = List<Text>()
+  var pages = Map<Text, Text>()
   for part in Part.all {
-    for at, source in pictures.pages(made, part) {
-      pages.push(Page { name: page_name(part, at + 1), source })
-    }
-
-    old_names.append(saved_pages(part, folder))
+    for at, source in pictures.pages(made, part) { pages[page_name(part, at + 1)] = source }
   }
 
-  for page in pages {
-    if not old_names.has(page.name) and io.stat_no_follow("{folder}/{page.name}") is not none {
-      fail InTheWay { name: page.name }
+  io.make_folders(folder)
+  old_names = Set.of(io.list_names(folder).filter(name => holds_page(folder, name)))
+  for name, _ in pages {
+    if not old_names.has(name) and io.stat_no_follow("{folder}/{name}") is not none {
+      fail InTheWay { name }
     }
   }
 
-  for page in pages { io.save("{folder}/{page.name}", page.source) }
-
-  // Going backward leaves no gap to hide pages from the next run, if this one is stopped.
-  for name in reverse old_names {
-    if not pages.any(page => page.name == name) { io.remove("{folder}/{name}") }
+  for name, source in pages { io.save("{folder}/{name}", source) }
+  for name in old_names {
+    if not pages.has(name) { io.remove("{folder}/{name}") }
   }
 
-  pages.map(page => "{page.name}\n").join("")
+  pages.map((name, _) => "{name}\n").join("")
 }
 
-// Returns the names of the pages that an earlier run saved in the folder.
-fn saved_pages(part: Part, folder: Path) -> List<Text> {
-  var names = List<Text>(), number = 1
-  while io.exists("{folder}/{page_name(part, number)}") {
-    name = page_name(part, number)
-    if holds_page("{folder}/{name}", number) { names.push(name) }
-    number += 1
-  }
-
-  names
-}
-
-fn holds_page(path: Path, number: Int) -> Bool {
+// Whether this is a page that an earlier run saved.
+fn holds_page(folder: Path, name: Str) -> Bool {
+  number = page_number(name) else return false
+  path: Path = "{folder}/{name}"
   io.stat_no_follow(path)?.kind == :file and pictures.is_page(io.read(path), number)
 }
 
 fn page_name(part: Part, number: Int) -> Text { "{part.name}-{number}.svg" }
+
+// Returns none unless `page_name` could have given this name.
+fn page_number(name: Str) -> Int? {
+  digits = try name.trim_suffix(".svg").cut('-').1
+  number = try digits.to_int()
+  if Part.all.any(part => page_name(part, number) == name) { number } else { none }
+}
 
 fn deliver(made: Booklet, out: cli.File?) {
   text = if out is some(folder) { save_pages(made, folder.path()) } else { printout.text(made) }
