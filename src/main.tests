@@ -252,3 +252,15 @@ test "whatever is left of an old booklet, the folder ends up with just the new o
     expect Set.of(files_in_week().keys()) == Set.of(saved.stdout.lines().map(name => "{name}"))
   })
 }
+
+test "a disk that fills up doesn't leave the new sheet with the old key" with scenarios {
+  with_tool(() => {
+    saved = run_command("--seed 1 -n 2 --out week")
+    before = files_in_week()
+    sheet = pictures.pages(Booklet(Request { seed: 2, count: 2 }), :puzzles)[0]
+    main_host().edit_disk(disk => { disk.free_bytes = sheet.size + 100 })
+    expect run_command("--seed 2 -n 2 --out week").exit_code == 3
+    check_saved(Request { seed: 1, count: 2 }, saved)
+    expect files_in_week() == before
+  })
+}
