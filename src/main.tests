@@ -119,11 +119,27 @@ test "each page is saved under its own name" with scenarios {
   })
 }
 
-test "running it again mends a save that was stopped or failed" with scenarios {
+// Whether every page in the folder is that page of this booklet. Some may be missing.
+fn has_only_pages_of(request: Request) -> Bool {
+  made = Booklet(request)
+  Part.all.all(part => {
+    pages = pictures.pages(made, part)
+    for number in 1..=12 {
+      found = read_file("week/{part.name}-{number}.svg")
+      if found is not none and found != pages.get(number - 1) { return false }
+    }
+
+    true
+  })
+}
+
+test "a save that's stopped or fails mixes no booklets, and running it again mends it"
+    with scenarios {
   with_tool(() => {
     expect run_command("--seed 1 -n 26 --out week").exit_code == 0
     request = Request { seed: 2, count: 2 }
     first = simulate(() => run_command("--seed 2 -n 2 --out week"))
+    expect has_only_pages_of(request) or has_only_pages_of(Request { seed: 1, count: 26 })
     if first.exit_code == 0 { check_saved(request, first) }
     check_saved(request, run_command("--seed 2 -n 2 --out week"))
   })
