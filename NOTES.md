@@ -15,6 +15,7 @@
 5. A pattern on the bonus page really holds for as long as the page says, and really breaks there.
 6. The arithmetic on every arc, in the key and on the bonus page, is right for the numbers that it's drawn between.
 7. Saving never changes or removes a file that isn't a booklet's page.
+8. Saving never leaves pages of two booklets in a folder, so a sheet is never beside another's key.
 
 ## Other rules that a user would notice
 - A puzzle shows five to nine terms. Five is the least, since endless rules of fourth differences fit any four.
@@ -26,4 +27,5 @@
 - A rival is a rule that fits the terms that would define it, gets at least one term right beyond those that it starts from, and then disagrees with a shown term.
 - The rival that the key names is the one that fitted the most terms before it disagreed, or the simplest of those. Its prediction may be negative.
 - A file counts as an old booklet's page if it has a page's name, and its footer has the options and that same page number. So a page that was edited in place is replaced, and one that was renamed to keep it, as key-2027.svg, is safe.
-- Pages are saved one at a time, so a run that's stopped or fails can leave pages of two booklets in the folder. Running it again mends that.
+- A save that's stopped or fails leaves the old booklet, or some of the pages of the old one or the new one. It may also leave the hidden folder .what-comes-next-unfinished. Running it again mends both.
+- A page that's replaced keeps its permissions. If any page of the old booklet is read-only, nothing is saved.

@@ -39,12 +39,36 @@ fn save_pages(made: Booklet, folder: Path) -> Text {
     }
   }
 
-  for name, source in pages { io.save("{folder}/{name}", source) }
-  for name in old_names {
-    if not pages.has(name) { io.remove("{folder}/{name}") }
+  // Removing a page wouldn't notice that it had been made read-only.
+  for name in old_names { _ = io.open_to_write("{folder}/{name}", create: false) }
+
+  staging: Path = "{folder}/.what-comes-next-unfinished"
+  io.remove_tree(staging)  // A run that was stopped may have left this.
+  replace_pages(old_names, pages, folder, staging) catch e {
+    io.remove_tree(staging) catch _ {}  // The first failure is the one to report.
+    fail e
   }
 
   pages.map((name, _) => "{name}\n").join("")
+}
+
+// No old page goes until all the new ones are written, and no new page comes until all the old ones
+// are gone. So wherever this stops, the folder never has one booklet's sheet with another's key.
+fn replace_pages(old_names: Set<Text>, pages: Map<Text, Text>, folder: Path, staging: Path) {
+  io.make_folders(staging)
+  for name, source in pages {
+    io.stage("{folder}/{name}", source, at: "{staging}/{name}", durable: false)
+  }
+
+  io.sync_tree(staging)
+  for name in old_names { io.remove("{folder}/{name}", durable: false) }
+  io.sync(folder)
+  for name, _ in pages {
+    io.rename_new("{staging}/{name}", "{folder}/{name}", durable: false)
+  }
+
+  io.sync(folder)
+  io.remove(staging)
 }
 
 // Whether this is a page that an earlier run saved.

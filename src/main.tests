@@ -1,4 +1,5 @@
 // These tests run the real main on a simulated machine.
+import file_details
 import server/scenarios {
   CommandResult, main_host, power_loss, read_file, remove_file, run_command, write_file,
 }
@@ -142,6 +143,7 @@ test "a save that's stopped or fails mixes no booklets, and running it again men
     expect has_only_pages_of(request) or has_only_pages_of(Request { seed: 1, count: 26 })
     if first.exit_code == 0 { check_saved(request, first) }
     check_saved(request, run_command("--seed 2 -n 2 --out week"))
+    expect files_in_week().size == 3
   })
 }
 
@@ -278,5 +280,32 @@ test "a disk that fills up doesn't leave the new sheet with the old key" with sc
     expect run_command("--seed 2 -n 2 --out week").exit_code == 3
     check_saved(Request { seed: 1, count: 2 }, saved)
     expect files_in_week() == before
+  })
+}
+
+fn set_mode(path: Path, mode: Int) {
+  main_host().run_function(() => file_details.chmod(path, mode) catch e { panic("{e}") })
+}
+
+fn mode_of(path: Path) -> Int? {
+  main_host()
+    .run_function(() => (file_details.metadata(path, false) catch e { panic("{e}") })?.mode)
+}
+
+test "a key that was made private stays private" with scenarios {
+  with_tool(() => {
+    expect run_command("--seed 1 -n 2 --out week").exit_code == 0
+    set_mode("week/key-1.svg", 0o600)
+    check_saved(Request { seed: 2, count: 2 }, run_command("--seed 2 -n 2 --out week"))
+    expect mode_of("week/key-1.svg") == 0o600
+  })
+}
+
+test "a booklet with a page that was made read-only isn't replaced" with scenarios {
+  with_tool(() => {
+    saved = run_command("--seed 1 -n 26 --out week")
+    set_mode("week/key-{each(1, 4)}.svg", 0o444)
+    expect run_command("--seed 2 -n 2 --out week").exit_code == 3
+    check_saved(Request { seed: 1, count: 26 }, saved)
   })
 }
