@@ -1,7 +1,8 @@
 // These tests run the real main on a simulated machine.
 import file_details
 import server/scenarios {
-  CommandResult, main_host, power_loss, read_file, remove_file, run_command, write_file,
+  CommandResult, check_concurrent, main_host, power_loss, read_file, remove_file, run_command,
+  write_file,
 }
 
 fn with_tool(scene: fn()) { scenarios.run(main, autostart: false, scene) }
@@ -307,5 +308,15 @@ test "a booklet with a page that was made read-only isn't replaced" with scenari
     set_mode("week/key-{each(1, 4)}.svg", 0o444)
     expect run_command("--seed 2 -n 2 --out week").exit_code == 3
     check_saved(Request { seed: 1, count: 26 }, saved)
+  })
+}
+
+test "two saves at once leave one booklet, as if they had taken turns" with scenarios {
+  with_tool(() => {
+    if each(false, true) {
+      expect run_command("--seed 1 -n 8 --out week").exit_code == 0
+    }
+
+    check_concurrent("--seed 2 -n 2 --out week", "--seed 3 -n 2 --out week")
   })
 }
