@@ -32,6 +32,9 @@ fn save_pages(made: Booklet, folder: Path) -> Text {
   }
 
   io.make_folders(folder)
+
+  // Some shared drives have no locks, which is no reason to refuse a save there.
+  _lock: io.Lock? = io.lock("{folder}/") catch io.Error { reason: :unsupported, .. } { none }
   old_names = Set.of(io.list_names(folder).filter(name => holds_page(folder, name)))
   for name, _ in pages {
     if not old_names.has(name) and io.stat_no_follow("{folder}/{name}") is not none {

@@ -320,3 +320,17 @@ test "two saves at once leave one booklet, as if they had taken turns" with scen
     check_concurrent("--seed 2 -n 2 --out week", "--seed 3 -n 2 --out week")
   })
 }
+
+test "it saves on a disk that can't lock or link, as some shared drives can't" with scenarios {
+  with_tool(() => {
+    main_host().edit_disk(disk => {
+      disk.has_flock = false
+      disk.supports_links = false
+      disk.supports_new_renames = false
+      disk.can_sync_folders = false
+    })
+
+    expect run_command("--seed 1 -n 8 --out week").exit_code == 0
+    check_saved(Request { seed: 2, count: 2 }, run_command("--seed 2 -n 2 --out week"))
+  })
+}
