@@ -22,6 +22,9 @@ pub fn arcs(rule: Rule, terms: [Int]) -> List<Arc> {
   // No term that the rule makes is left unexplained.
   claim every to in rule.starting_terms()..terms.size { has_arc_into(result, 0, to) }
 
+  // The rows of differences go all the way down to the one that's constant.
+  claim if rule is :differences(depth, _) { has_full_rows(result, depth, terms) }
+
   if rule is :differences(depth, constant) {
     prove every at in 0..terms.size - depth { number_at(terms, depth, at) == constant } by {
       prove terms[at + depth] == expected(rule, terms, at + depth)
@@ -54,19 +57,40 @@ pub spec fn is_right(arc: Arc, all: [Arc], terms: [Int]) -> Bool {
   }
 }
 
-// Right arithmetic isn't enough, since plain differences would join any terms at all.
+// Right arithmetic isn't enough, since plain differences would join any terms at all. An arc has to
+// start from a term that the rule uses, and do to it just what the rule does.
 pub spec fn illustrates(arc: Arc, rule: Rule) -> Bool {
-  match (rule, arc.label) {
-    (:repeat(only), :move(move)) => move == only
-    (:alternate(first, second) | :strands(first, second), :move(move)) =>
-      move == first or move == second
-    (:differences(depth, constant), :move(:plus(gap))) => arc.row < depth - 1 or gap == constant
-    (:growing_factor(_), :move(:times(_))) => true
-    (:multiply_add(p, q), :multiply_add(factor, offset)) => factor == p and offset == q
-    (:sum_of_two(_) | :sum_of_three, :share(share)) => share.weight == 1
-    (:weighted_sum(older, newer), :share(share)) => share.weight == older or share.weight == newer
+  back = arc.to - arc.from
+  is_first_turn = arc.from % 2 == 0
+  arc.row < rows_for(rule) and match (rule, arc.label) {
+    (:repeat(only), :move(move)) => back == 1 and move == only
+    (:alternate(first, second), :move(move)) => back == 1
+      and move == if is_first_turn { first } else { second }
+    (:strands(first, second), :move(move)) => back == 2
+      and move == if is_first_turn { first } else { second }
+    (:differences(depth, constant), :move(:plus(gap))) =>
+      back == 1 and (arc.row < depth - 1 or gap == constant)
+    (:growing_factor(first), :move(:times(factor))) => back == 1 and factor == first + arc.from
+    (:multiply_add(p, q), :multiply_add(factor, offset)) =>
+      back == 1 and factor == p and offset == q
+    (:sum_of_two(offset), :share(share)) => back <= 2
+      and share.weight == 1
+      and share.offset == if back == 1 { offset } else { 0 }
+    (:sum_of_three, :share(share)) => back <= 3 and share.weight == 1 and share.offset == 0
+    (:weighted_sum(older, newer), :share(share)) => back <= 2
+      and share.offset == 0
+      and share.weight == if back == 1 { newer } else { older }
     else => false
   }
+}
+
+spec fn rows_for(rule: Rule) -> Int {
+  if rule is :differences(depth, _) { depth } else { 1 }
+}
+
+// Whether each of these rows of differences runs the whole way across.
+spec fn has_full_rows(all: [Arc], rows: Int, terms: [Int]) -> Bool {
+  every row in 0..rows, to in 1..terms.size - row { has_arc_into(all, row, to) }
 }
 
 pub spec fn has_arc_into(all: [Arc], row: Int, to: Int) -> Bool {
@@ -137,21 +161,18 @@ fn share_arc(to: Size, back: Size, shares: Size, share: Share) -> Arc {
 
 fn difference_arcs(depth: Depth, terms: [Int]) -> List<Arc> {
   claim every arc in result { arc.row < depth and is_rung(arc, terms) }
-  claim every to in 1..terms.size { has_arc_into(result, 0, to) }
+  claim has_full_rows(result, depth, terms)
 
   var all = List<Arc>(), values = copy terms
   for row in 0..depth {
     invariant values.size == terms.size - row
     invariant every at, value in values { value == number_at(terms, row, at) }
-    invariant if row > 0 {
-      every to in 1..terms.size { has_arc_into(all, 0, to) }
-    }
+    invariant has_full_rows(all, row, terms)
 
     values = List.filled_by(values.size - 1, at => values[at + 1] - values[at])
     for from, gap in values {
-      invariant every to in 1..if row == 0 { from + 1 } else { terms.size } {
-        has_arc_into(all, 0, to)
-      }
+      invariant has_full_rows(all, row, terms)
+      invariant every to in 1..from + 1 { has_arc_into(all, row, to) }
 
       all.push(Arc { from, to: from + 1, label: :move(:plus(gap)), side: :below, row })
     }

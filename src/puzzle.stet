@@ -84,6 +84,9 @@ pub proof fn no_pupil_is_wronged(puzzle: Puzzle, theirs: Rule) {
       and Int(puzzle.grade()) <= Int(family(theirs).grade)
   }
 
+  // No number is too large to work with by hand.
+  claim every term in puzzle.shown + [puzzle.answer] { 1 <= term <= 9_999 }
+
   // There's such a rule to find, with two terms to spare for checking it.
   claim fits(puzzle.rule, puzzle.shown, puzzle.shown.size)
   claim puzzle.shown.size >= defining_terms(puzzle.rule) + 2
