@@ -58,6 +58,10 @@ fn save_pages(made: Booklet, folder: Path) -> Text {
 // No old page goes until all the new ones are written, and no new page comes until all the old ones
 // are gone. So wherever this stops, the folder never has one booklet's sheet with another's key.
 fn replace_pages(old_names: Set<Text>, pages: Map<Text, Text>, folder: Path, staging: Path) {
+  // A power cut could otherwise keep a later step, and undo an earlier one.
+  claim before io.remove(_, _) { io.sync_tree(staging) returned _ }
+  claim before io.rename_new(_, _, _) { io.sync(folder) returned _ }
+
   io.make_folders(staging)
   for name, source in pages {
     io.stage("{folder}/{name}", source, at: "{staging}/{name}", durable: false)
