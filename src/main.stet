@@ -26,7 +26,7 @@ data InTheWay { name: Text }
 
 // Returns the names of the files that it saved, one on each line.
 fn save_pages(made: Booklet, folder: Path) -> Text {
-  var pages = Map<Text, Text>()
+  var pages = Map<Text, Text>()  // Each page's source, by its file's name.
   for part in Part.all {
     for at, source in pictures.pages(made, part) { pages[page_name(part, at + 1)] = source }
   }
@@ -36,14 +36,7 @@ fn save_pages(made: Booklet, folder: Path) -> Text {
   // Some shared drives have no locks, which is no reason to refuse a save there.
   _lock: io.Lock? = io.lock("{folder}/") catch io.Error { reason: :unsupported, .. } { none }
   old_names = Set.of(io.list_names(folder).filter(name => holds_page(folder, name)))
-  for name, _ in pages {
-    if not old_names.has(name) and io.stat_no_follow("{folder}/{name}") is not none {
-      fail InTheWay { name }
-    }
-  }
-
-  // Removing a page wouldn't notice that it had been made read-only.
-  for name in old_names { _ = io.open_to_write("{folder}/{name}", create: false) }
+  check_replaceable(old_names, pages, folder)
 
   staging: Path = "{folder}/.what-comes-next-unfinished"
   io.remove_tree(staging)  // A run that was stopped may have left this.
@@ -53,6 +46,18 @@ fn save_pages(made: Booklet, folder: Path) -> Text {
   }
 
   pages.map((name, _) => "{name}\n").join("")
+}
+
+// Fails if saving would destroy something that the tutor means to keep.
+fn check_replaceable(old_names: Set<Text>, pages: Map<Text, Text>, folder: Path) {
+  for name, _ in pages {
+    if not old_names.has(name) and io.stat_no_follow("{folder}/{name}") is not none {
+      fail InTheWay { name }
+    }
+  }
+
+  // Removing a page wouldn't notice that it had been made read-only.
+  for name in old_names { _ = io.open_to_write("{folder}/{name}", create: false) }
 }
 
 // No old page goes until all the new ones are written, and no new page comes until all the old ones

@@ -36,8 +36,7 @@ pub fn pages(booklet: Booklet, part: Part) -> List<Text> {
 }
 
 // Whether a file's footer says that it's this page of a booklet. A page that somebody has renamed
-// to keep it, as key-2027.svg, doesn't match its new number. Earlier releases' pages have to pass
-// too.
+// to keep it, as key-2027.svg, doesn't match its new number.
 pub fn is_page(contents: [u8], number: Int) -> Bool {
   contents.contains(">Made with --seed ") and contents.contains(">Page {number} of ")
 }

@@ -49,6 +49,14 @@ test "the bonus is one page" {
   expect pages(Booklet(Request { seed: each(0..40), count: 1 }), :bonus).size == 1
 }
 
+test "pages that are already in people's folders are still known, whatever the footer becomes" {
+  footer = """
+    <text x='48' y='1088' font-size='10' fill='#66717f'>Made with --seed 7 --count 18</text>
+    <text x='746' y='1088' font-size='10' fill='#66717f' text-anchor='end'>Page 2 of 4</text>
+    """
+  expect is_page(footer, 2) and not is_page(footer, 4)
+}
+
 // Checks each page's heading and footer, and returns the blocks of them all.
 fn read_blocks(made: Booklet, part: Part, title: Str, subtitle: Str) -> List<List<Element>> {
   sources = pages(made, part)
