@@ -12,7 +12,7 @@ Makes number sequence puzzles that have just one answer. It builds a rule, fits 
 
 `--out` saves puzzles-1.svg, key-1.svg, bonus-1.svg and any further pages, and prints their names. It replaces a booklet that's already in that folder, and removes that one's extra pages. It leaves all other files alone, and saves nothing if one of them has a name that a page needs. Every page ends with the options that make it again.
 
-It exits with 1 if it can't find that many different puzzles (there are about 1,800 easy ones, and more of the others), 2 for a wrong option, and 3 if it can't write.
+It exits with 1 if it can't find that many different puzzles (there are about 1,800 easy ones, and more of the others), 2 for a wrong option, 3 if it can't write, and 141 if what's reading its output stops early.
 
 ## The catalog
 
@@ -52,7 +52,8 @@ A bonus pattern fits at least five terms, and enough to confirm it in the same w
 For the arcs that are worked out for the key and the bonus page:
 - Each arc's arithmetic gives the number that it points to. Where several arcs make a sum, each quotes the term that it starts from, and together they add up.
 - Every term that the rule makes has an arc into it, including the answer and a pattern's wrong guess.
-- The arcs use the rule's own operations.
+- Each arc starts from a number that the rule uses, and does to it just what the rule does.
+- A table of differences has every row in full, down to the constant one.
 
 A booklet that's made has as many puzzles as were asked for, easiest first, each showing five to nine terms. They're all of the grade that was asked for, or else shared evenly, with any left over going to the easier grades. It has at most four bonus patterns, each of a different kind.
 
@@ -69,6 +70,6 @@ Each random draft is checked against its rivals as the program runs, by a search
 
 - **The words.** A reader that knows only the sentences (src/reader.tests) follows each kind of rule on generated terms. It also follows every sentence of generated booklets, printed and saved, and has to reach the terms, the answer, the grade, the rival's wrong number and the bonus pattern's break.
 - **The pages.** The SVG is read back (src/svg.tests), and its numbers, badges, words and footers are compared with the booklet. Tiles have to keep apart and inside the margins. The width of text isn't measured, and no test renders a page.
-- **The drawn arcs.** Each is traced by its coordinates to its tiles and its label, and worked out from the label's text (src/tracing.tests), in the key and on the bonus page. That also checks that no row of differences is missing or incomplete.
+- **The drawn arcs.** Each is traced by its coordinates to its tiles and its label, and worked out from the label's text (src/tracing.tests), in the key and on the bonus page.
 - **The choice of puzzles:** that the kinds take turns, that no two sequences share four terms in a row, that the bonus page is full and depends only on the seed, and that the same options make the same booklet. Which bonus patterns are preferred is checked for just one seed.
-- **The command and saving:** options, exit codes, each file's name and contents, which files are removed, and running again after a simulated kill, power cut or disk failure. test/run.sh saves 4,800 puzzles with the built program.
+- **The command and saving:** options, exit codes, each file's name and contents, that other files are left alone, and that no old page stays. A sample of simulated kills, power cuts and disk failures has to mix no booklets, and running again has to mend it. Two runs at once have to take turns. test/run.sh saves 4,800 puzzles with the built program.

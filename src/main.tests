@@ -2,7 +2,7 @@
 import file_details
 import server/scenarios {
   CommandResult, check_concurrent, main_host, power_loss, read_file, remove_file, run_command,
-  write_file,
+  start_command, write_file,
 }
 
 fn with_tool(scene: fn()) { scenarios.run(main, autostart: false, scene) }
@@ -78,6 +78,14 @@ test "wrong options are refused" with scenarios {
   with_tool(() => {
     refused = run_command(each("--count 0", "--grade tricky", "--seed x", "extra"))
     expect refused.exit_code == 2 and refused.stdout == ""
+  })
+}
+
+test "a reader that goes away ends it with 141" with scenarios {
+  with_tool(() => {
+    process = start_command("--seed 1")
+    process.close_output()
+    expect process.wait_for_exit(1m) == 141
   })
 }
 
