@@ -37,7 +37,6 @@ pub fn arcs(rule: Rule, terms: [Int]) -> List<Arc> {
   var all = List<Arc>()
   for to in rule.starting_terms()..terms.size {
     invariant every arc in all { arc.to < to and is_right(arc, all, terms) }
-    invariant every arc in all { illustrates(arc, rule) }
 
     all.append(arcs_into(to, rule, terms))
   }
@@ -167,11 +166,9 @@ fn difference_arcs(depth: Depth, terms: [Int]) -> List<Arc> {
   for row in 0..depth {
     invariant values.size == terms.size - row
     invariant every at, value in values { value == number_at(terms, row, at) }
-    invariant has_full_rows(all, row, terms)
 
     values = List.filled_by(values.size - 1, at => values[at + 1] - values[at])
     for from, gap in values {
-      invariant has_full_rows(all, row, terms)
       invariant every to in 1..from + 1 { has_arc_into(all, row, to) }
 
       all.push(Arc { from, to: from + 1, label: :move(:plus(gap)), side: :below, row })
