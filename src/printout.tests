@@ -1,3 +1,5 @@
+import codec
+import sha256
 import ./booklet { Request }
 import ./grading { Grade }
 import ./reader { split_numbers }
@@ -63,4 +65,18 @@ test "a reader who follows the printed words gets the printed numbers" (
 
 test "a booklet of over a thousand puzzles reads as well" {
   check_text(Booklet(Request { seed: 1, count: 1_200 }))
+}
+
+// The key's choice of rival may change, so those lines are left out.
+fn fingerprint(request: Request) -> Text {
+  kept = text(Booklet(request)).lines().filter(line => not line.contains("Ruled out"))
+  codec.hex(sha256.sha256("{kept.join("\n")}\n")[..8])
+}
+
+// If this fails, the footers of sheets that people have printed no longer give their keys.
+test "the same options make the same booklets as they always have" {
+  expect fingerprint(Request { seed: 1, count: 12 }) == "faf680c8999111f4"
+  expect fingerprint(Request { seed: 7, count: 300 }) == "26f123cc9f63ded6"
+  expect fingerprint(Request { seed: 1059, count: 40, grade: :hard }) == "b78c1102be8e3256"
+  expect fingerprint(Request { seed: 101, count: 900, grade: :easy }) == "781488dd7e43bac1"
 }
