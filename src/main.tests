@@ -23,9 +23,7 @@ test "prints the puzzles, their key and the bonus page" with scenarios {
           1. 3645  Each time, multiply by 3.
                    Ruled out: “Two strands take turns. In the first, multiply by 9. In the second, add 120.” Term 6 would be 255.
           2. 443   Each time, multiply by 2, then add 5.
-                   Ruled out: “The third differences go up by 7 each time.” Term 6 would be 212.
           3. 162   The second differences go up by 2 each time.
-                   Ruled out: “Two strands take turns. In the first, add 16. In the second, add 30.” Term 5 would be 34.
 
         BONUS: PATTERNS THAT BREAK
         Each of these keeps to a simple rule for long enough to fool you.
@@ -48,6 +46,52 @@ test "prints the puzzles, their key and the bonus page" with scenarios {
              The real rule: Two strands take turns. In the first, multiply by 3. In the second, add 8.
 
         Made with --seed 1 --count 3
+
+        """,
+    }
+  })
+}
+
+test "the key rules out only what a pupil might try" with scenarios {
+  with_tool(() => {
+    expect run_command("--seed 2 --count 3") == CommandResult {
+      stdout: """
+        WHAT COMES NEXT
+        Write the next number, and the rule that you used.
+
+          1. easy    8, 16, 32, 64, 128, 256, __
+          2. medium  8, 8, 16, 48, 192, 960, __
+          3. hard    3, 8, 16, 32, 63, 118, 208, __
+
+        KEY
+
+          1. 512   Each time, multiply by 2.
+                   Ruled out: “Two strands take turns. In the first, multiply by 4. In the second, add 48.” Term 6 would be 112.
+          2. 5760  Multiply by 1, then by 2, then by 3, and so on.
+                   Ruled out: “Add up the last two terms.” Term 4 would be 24.
+          3. 346   The third differences go up by 2 each time.
+
+        BONUS: PATTERNS THAT BREAK
+        Each of these keeps to a simple rule for long enough to fool you.
+
+          5, 8, 13, 21, 34, 55, 88
+             It looks like this: Add up the last two terms.
+             That works for 6 terms. But the next is 88, not 89!
+             The real rule: The third differences go up by 1 each time.
+          1, 1, 2, 6, 24, 76, 191
+             It looks like this: Multiply by 1, then by 2, then by 3, and so on.
+             That works for 5 terms. But the next is 76, not 120!
+             The real rule: The third differences go up by 9 each time.
+          9, 18, 27, 36, 45, 72, 63, 144
+             It looks like this: Each time, add 9.
+             That works for 5 terms. But the next is 72, not 54!
+             The real rule: Two strands take turns. In the first, add 18. In the second, multiply by 2.
+          2, 4, 8, 16, 32, 28, 128, 40
+             It looks like this: Each time, multiply by 2.
+             That works for 5 terms. But the next is 28, not 64!
+             The real rule: Two strands take turns. In the first, multiply by 4. In the second, add 12.
+
+        Made with --seed 2 --count 3
 
         """,
     }

@@ -62,12 +62,14 @@ fn question(number: Int, puzzle: Puzzle) -> Block {
 fn solution(number: Int, puzzle: Puzzle) -> Block {
   var cells = puzzle.shown.map(term => Cell { number: term, style: :given })
   cells.push(Cell { number: puzzle.answer, style: :answer })
-  paper.stack([
+  var blocks: List<Block> = [
     Block { height: 0, drawing: paper.badge(number, puzzle.grade(), 0) },
     paper.sentence(wording.describe(puzzle.rule)),
     diagram(cells, arcs(puzzle.rule, puzzle.terms())),
-    paper.small_print(wording.describe_rival(puzzle)),
-  ])
+  ]
+
+  if wording.describe_rival(puzzle) is some(line) { blocks.push(paper.small_print(line)) }
+  paper.stack(blocks)
 }
 
 // The pattern's arcs lead to the term that it predicts. That's struck out, and the real terms

@@ -138,9 +138,12 @@ fn check_key(made: Booklet) {
     expect numbers_on(tiles) == puzzle.shown + [puzzle.answer]
     expect highlighted(tiles) == [puzzle.shown.size] and not tiles.any(tile => tile.is_struck_out)
 
-    [rule, grade, rival_line] = svg.words(blocks[at], plates) else panic("expected three texts")
-    expect rule == wording.describe(puzzle.rule) and rival_line == wording.describe_rival(puzzle)
-    reader.check_solution(grade, puzzle.shown, puzzle.answer, rule, rival_line)
+    words = svg.words(blocks[at], plates)
+    [rule, grade, ..] = words else panic("expected a rule and a grade")
+    expect rule == wording.describe(puzzle.rule)
+    expect words.size <= 3 and words.get(2) == wording.describe_rival(puzzle)
+    reader.check_solution(grade, puzzle.shown, puzzle.answer, rule)
+    if words.get(2) is some(rival_line) { reader.check_rival(puzzle.shown, rival_line) }
     check_arcs(blocks[at], tiles, puzzle.rule)
   }
 }

@@ -28,7 +28,7 @@ fn key(puzzles: [Puzzle]) -> Text {
   var out = ""
   for at, puzzle in puzzles {
     out.add("{label(at)}{"{puzzle.answer}".pad_end(6)}{describe(puzzle.rule)}\n")
-    out.add("           {wording.describe_rival(puzzle)}\n")
+    if wording.describe_rival(puzzle) is some(line) { out.add("           {line}\n") }
   }
 
   out

@@ -28,22 +28,26 @@ fn check_text(made: Booklet) {
   }
 
   sheet = questions.lines()
-  key_lines = answers.lines()
-  expect sheet.size == made.puzzles.size and key_lines.size == 2 * made.puzzles.size
+  var key_lines = answers.lines().reversed()
+  expect sheet.size == made.puzzles.size
   for at, puzzle in made.puzzles {
     (number, grade, question) = columns(sheet[at])
-    (key_number, answer, rule) = columns(key_lines[2 * at])
+    (key_number, answer, rule) = columns(key_lines.pop() else panic("the key ends early"))
     expect number == at + 1 and key_number == at + 1
 
     shown = read_terms(question.strip_suffix(", __") else panic("there's no blank"))
     expect shown == puzzle.shown and answer.to_int() == puzzle.answer
     expect rule == describe(puzzle.rule)
+    reader.check_solution(grade, shown, puzzle.answer, rule)
 
-    rival_line = key_lines[2 * at + 1].trim()
-    closest = rivals.closest_rival(puzzle.shown) else panic("there's no rival")
-    expect rival_line.contains("“{describe(closest.rule)}”")
-    reader.check_solution(grade, shown, puzzle.answer, rule, rival_line)
+    if rivals.tempting_rival(puzzle.shown) is some(rival) {
+      rival_line = key_lines.pop() else panic("the key ends early")
+      expect rival_line.contains("“{describe(rival.rule)}”")
+      reader.check_rival(shown, rival_line.trim())
+    }
   }
+
+  expect key_lines.is_empty()
 
   bonus_lines = patterns.lines().map(line => "{line.trim()}")
   expect bonus_lines.size == 4 * made.surprises.size

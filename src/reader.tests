@@ -131,19 +131,22 @@ fn has_confirmed(size: Size, sentence: Str) -> Bool {
 }
 
 // Marks one puzzle from what the sheet and the key say of it.
-pub fn check_solution(grade: Str, shown: [Int], answer: Int, rule: Str, rival_line: Str) {
+pub fn check_solution(grade: Str, shown: [Int], answer: Int, rule: Str) {
   expect 5 <= shown.size <= 9
   expect terms_explained(rule, shown) == shown.size
   expect next_term(rule, shown) == answer
   expect has_confirmed(shown.size, rule)
   expect grade == kind_of(rule).grade
+}
 
+// The rival has to get a term right beyond those that define it, and then break as the line says.
+pub fn check_rival(shown: [Int], rival_line: Str) {
   (rival, some(verdict)) = after("Ruled out: “", rival_line).cut_text("” ") else {
     panic("no rival is named in: {rival_line}")
   }
 
   agreed = terms_explained(rival, shown)
-  expect kind_of(rival).defining <= agreed < shown.size
+  expect kind_of(rival).defining < agreed < shown.size
   expect split_numbers(verdict) == ("Term # would be #.", [agreed + 1, guess(rival, shown)])
 }
 

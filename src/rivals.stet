@@ -20,11 +20,19 @@ pub spec fn is_rival(rival: Rival, terms: [Term]) -> Bool {
 // Whether no rival of the whole catalog lasts longer, or lasts as long and is simpler.
 pub spec fn is_closest(rival: Rival, terms: [Term]) -> Bool {
   is_rival(rival, terms) and every other: Rival {
-    if is_rival(other, terms) {
-      other.agreed < rival.agreed
-        or (other.agreed == rival.agreed and rank(rival.rule) <= rank(other.rule))
-    }
+    if is_rival(other, terms) { is_as_close(rival, other) }
   }
+}
+
+spec fn is_as_close(rival: Rival, other: Rival) -> Bool {
+  other.agreed < rival.agreed
+    or (other.agreed == rival.agreed and rank(rival.rule) <= rank(other.rule))
+}
+
+// Any terms can be made to define some rule. A pupil would only try one that got a further term
+// right.
+spec fn is_tempting(rival: Rival, terms: [Term]) -> Bool {
+  breaks_at(rival, terms) and rival.agreed >= defining_terms(rival.rule) + 1
 }
 
 // Returns none if the rule fits all of the terms. To be a rival, it also has to fit those that
@@ -54,7 +62,22 @@ pub fn closest_rival(terms: [Term]) -> Rival? {
   claim result is some(rival) and is_closest(rival, terms)
 
   prove is_rival(early_rival(terms), terms)
-  rivals_of(terms).min_by(rival => (-rival.agreed, rank(rival.rule)))
+  closest_of(rivals_of(terms))
+}
+
+// Returns the closest of the rivals that a pupil might try, if there are any.
+pub fn tempting_rival(terms: [Term]) -> Rival? {
+  require can_fit(terms)
+  claim if result is some(rival) { is_tempting(rival, terms) }
+  claim every other: Rival {
+    if is_tempting(other, terms) { result is some(rival) and is_as_close(rival, other) }
+  }
+
+  closest_of(rivals_of(terms).filter(rival => rival.agreed > defining_terms(rival.rule)))
+}
+
+fn closest_of(rivals: [Rival]) -> Rival? {
+  rivals.min_by(rival => (-rival.agreed, rank(rival.rule)))
 }
 
 // There's always a rival. Adding a number is one unless the first four terms rise or fall evenly,

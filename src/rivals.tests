@@ -18,3 +18,19 @@ test "a rival may drop out within the opening" {
   expect closest_rival([3, 7, 11, 15, 19])
     == Rival { rule: :sum_of_two(1), agreed: 3, predicted: 19 }
 }
+
+test "a tempting rival got a term right beyond those that define it, even if others last longer" {
+  expect tempting_rival([1, 1, 2, 3, 5, 8])
+    == Rival { rule: :growing_factor(1), agreed: 3, predicted: 6 }
+  expect tempting_rival([3, 7, 11, 15, 19]) is none
+}
+
+test "of the tempting rivals it's the longest lasting, and then the simplest" {
+  // Doubling lasts for three of these.
+  expect tempting_rival([1, 2, 4, 7, 13, 24])
+    == Rival { rule: :differences(2, 1), agreed: 4, predicted: 11 }
+
+  // Multiplying by 1 and then by 2 also lasts for three.
+  expect tempting_rival([8, 8, 16, 25, 40])
+    == Rival { rule: :sum_of_two(0), agreed: 3, predicted: 24 }
+}

@@ -29,9 +29,9 @@ pub fn describe(rule: Rule) -> Text {
   }
 }
 
-// Says which rival the puzzle's terms ruled out last.
-pub fn describe_rival(puzzle: Puzzle) -> Text {
-  rival = rivals.closest_rival(puzzle.shown) else panic("there's proved to be a rival")
+// Says which tempting rival the puzzle's terms ruled out last, if there was one.
+pub fn describe_rival(puzzle: Puzzle) -> Text? {
+  rival = try rivals.tempting_rival(puzzle.shown)
   "Ruled out: “{describe(rival.rule)}” Term {rival.agreed + 1} would be {number(rival.predicted)}."
 }
 

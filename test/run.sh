@@ -18,6 +18,8 @@ done
 "$PROGRAM" --seed 1 --count 4800 --out pages > saved
 test "$(grep -c '^puzzles-' saved)" = 400
 test "$(ls pages | sort)" = "$(sort saved)"
-test "$(cat pages/key-*.svg | grep -c 'Ruled out')" = 4800
+test "$(cat pages/key-*.svg | grep -cE '>(easy|medium|hard)<')" = 4800
+"$PROGRAM" --seed 1 --count 4800 > out
+test "$(cat pages/key-*.svg | grep -c 'Ruled out')" = "$(grep -c 'Ruled out' out)"
 "$PROGRAM" --seed 2 --count 1 --out pages > saved
 test "$(ls pages | tr '\n' ' ')" = "bonus-1.svg key-1.svg puzzles-1.svg "
