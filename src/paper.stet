@@ -23,7 +23,8 @@ pub const rule_line = "#d5dae1"
 // A block is drawn from its own top left corner, and is never split between pages.
 pub data Block { height: Int, drawing: Html }
 
-pub data Heading { title: Text, subtitle: Text, footer: Text }
+// Each of the `blanks` labels a line for the pupil to write on. There's room for two.
+pub data Heading { title: Text, subtitle: Text, footer: Text, blanks: List<Text> = [] }
 
 pub table Tile | fill: Str | stroke: Str | dashes: Str {
   given        | "#f1f4f8" | "#9aa5b4"   | "none"
@@ -61,12 +62,27 @@ fn page(heading: Heading, body: [Html], page_number: Str) -> Html {
     <rect width='{page_width}' height='{page_height}' fill='#ffffff'/>
     <text x='{margin}' y='74' font-family='Georgia, serif' font-size='30' font-weight='bold'>{heading.title}</text>
     <text x='{margin}' y='98' font-size='14' fill='{gray}'>{heading.subtitle}</text>
-    <line x1='{margin}' y1='112' x2='{right}' y2='112' stroke='{ink}' stroke-width='2'/>
+    {blank_lines(heading.blanks)}<line x1='{margin}' y1='112' x2='{right}' y2='112' stroke='{ink}' stroke-width='2'/>
     {body}<text x='{margin}' y='{foot}' font-size='10' fill='{gray}'>{heading.footer}</text>
     <text x='{right}' y='{foot}' font-size='10' fill='{gray}' text-anchor='end'>{page_number}</text>
     </svg>
 
     """
+}
+
+// These go beside the title, and so take no room from the body.
+fn blank_lines(labels: [Text]) -> List<Html> {
+  var lines = List<Html>()
+  for at, label in labels {
+    y = 68 + 30 * at
+    lines.push("""
+      <text x='440' y='{y}' font-size='14'>{label}</text>
+      <line x1='484' y1='{y + 2}' x2='{page_width - margin}' y2='{y + 2}' stroke='{gray}'/>
+
+      """)
+  }
+
+  lines
 }
 
 // Puts blocks one below another, with a line to close them.

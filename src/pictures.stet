@@ -19,7 +19,14 @@ pub fn pages(booklet: Booklet, part: Part) -> List<Text> {
   match part {
     :puzzles => {
       for at, puzzle in booklet.puzzles { blocks.push(question(at + 1, puzzle)) }
-      paper.pages(Heading { title: wording.title, subtitle: wording.instructions, footer }, blocks)
+      heading = Heading {
+        title: wording.title,
+        subtitle: wording.instructions,
+        footer,
+        blanks: ["Name", "Date"],
+      }
+
+      paper.pages(heading, blocks)
     }
     :key => {
       for at, puzzle in booklet.puzzles { blocks.push(solution(at + 1, puzzle)) }

@@ -30,6 +30,18 @@ test "twelve puzzles fit on a sheet" {
   expect pages(Booklet(Request { seed: 5, count: 13 }), :puzzles).size == 2
 }
 
+test "each page of the sheet has a line to write on beside Name and Date" {
+  source = pages(Booklet(Request { seed: 5, count: 13 }), :puzzles)[each(0, 1)]
+  frame = svg.read_page(source).frame
+  wanted = each("Name", "Date")
+  label = frame.first_where(part => part.text == wanted) else panic("there's no label")
+  expect frame.any(part => {
+    part.tag == "line"
+      and part.place().x > label.place().x + 100
+      and (part.place().y - label.place().y).abs() <= 3
+  })
+}
+
 test "the key shows every term and answer, and every arc's label" {
   made = Booklet(Request { seed: 5, count: 30 })
   sources = pages(made, :key)
@@ -58,13 +70,13 @@ test "pages that are already in people's folders are still known, whatever the f
 }
 
 // Checks each page's heading and footer, and returns the blocks of them all.
-fn read_blocks(made: Booklet, part: Part, title: Str, subtitle: Str) -> List<List<Element>> {
+fn read_blocks(made: Booklet, part: Part, heading: [Text]) -> List<List<Element>> {
   sources = pages(made, part)
   var blocks = List<List<Element>>()
   for at, source in sources {
     page = svg.read_page(source)
     footer = "Made with {wording.options(made.request)}"
-    expect svg.words(page.frame) == [title, subtitle, footer, "Page {at + 1} of {sources.size}"]
+    expect svg.words(page.frame) == heading + [footer, "Page {at + 1} of {sources.size}"]
     check_layout(page.blocks)
     blocks.append(page.blocks)
   }
@@ -115,7 +127,7 @@ fn check_arcs(block: [Element], tiles: [Plate], rule: Rule) {
 }
 
 fn check_sheet(made: Booklet) {
-  blocks = read_blocks(made, :puzzles, "What Comes Next", wording.instructions)
+  blocks = read_blocks(made, :puzzles, ["Name", "What Comes Next", wording.instructions, "Date"])
   expect blocks.size == made.puzzles.size
   for at, puzzle in made.puzzles {
     // This is all the text that there is, so nothing gives the answer or the rule away.
@@ -129,7 +141,7 @@ fn check_sheet(made: Booklet) {
 }
 
 fn check_key(made: Booklet) {
-  blocks = read_blocks(made, :key, "What Comes Next: Key", wording.key_introduction)
+  blocks = read_blocks(made, :key, ["What Comes Next: Key", wording.key_introduction])
   expect blocks.size == made.puzzles.size
   for at, puzzle in made.puzzles {
     plates = svg.plates(blocks[at])
@@ -149,7 +161,7 @@ fn check_key(made: Booklet) {
 }
 
 fn check_bonus(made: Booklet) {
-  blocks = read_blocks(made, :bonus, "Patterns That Break", wording.bonus_introduction)
+  blocks = read_blocks(made, :bonus, ["Patterns That Break", wording.bonus_introduction])
   expect blocks.size == made.surprises.size
   for at, surprise in made.surprises {
     tiles = svg.plates(blocks[at])
