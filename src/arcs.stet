@@ -13,7 +13,17 @@ pub data Share { term: Int, weight: Int = 1, offset: Int = 0, is_first: Bool = f
 
 // An arc in row 0 joins two terms. One in a later row joins two labels of the row before, which is
 // how differences of differences are shown. `from` and `to` are positions among those.
-pub data Arc { from: Size, to: Size, label: Label, side: Side = :above, row: Size = 0 }
+//
+// The three shares of one sum would tangle with the next sum's. So they're written in a `band` of
+// their own, each under its term, and drawn as one arc from there to the sum.
+pub data Arc {
+  from: Size,
+  to: Size,
+  label: Label,
+  side: Side = :above,
+  row: Size = 0,
+  band: Size? = none,
+}
 
 pub fn arcs(rule: Rule, terms: [Int]) -> List<Arc> {
   proved require terms.size > rule.starting_terms() and fits(rule, terms, terms.size)
@@ -136,26 +146,31 @@ fn arcs_into(to: Size, rule: Rule, terms: [Int]) -> List<Arc> {
       Arc { from: to - 1, to, label: :multiply_add(factor, offset) },
     ]
     :sum_of_two(offset) => [
-      share_arc(to, 2, 2, Share { term: terms[to - 2], is_first: true }),
-      share_arc(to, 1, 2, Share { term: terms[to - 1], offset }),
+      share_arc(to, 2, Share { term: terms[to - 2], is_first: true }),
+      share_arc(to, 1, Share { term: terms[to - 1], offset }),
     ]
     :sum_of_three => [
-      share_arc(to, 3, 3, Share { term: terms[to - 3], is_first: true }),
-      share_arc(to, 2, 3, Share { term: terms[to - 2] }),
-      share_arc(to, 1, 3, Share { term: terms[to - 1] }),
+      banded_share(to, 3, Share { term: terms[to - 3], is_first: true }),
+      banded_share(to, 2, Share { term: terms[to - 2] }),
+      banded_share(to, 1, Share { term: terms[to - 1] }),
     ]
     :weighted_sum(older, newer) => [
-      share_arc(to, 2, 2, Share { term: terms[to - 2], weight: older, is_first: true }),
-      share_arc(to, 1, 2, Share { term: terms[to - 1], weight: newer }),
+      share_arc(to, 2, Share { term: terms[to - 2], weight: older, is_first: true }),
+      share_arc(to, 1, Share { term: terms[to - 1], weight: newer }),
     ]
     :differences(_, _) => panic("differences are worked out a row at a time")
   }
 }
 
 // Each earlier term sends its share along an arc. Sums take turns above and below, to keep apart.
-fn share_arc(to: Size, back: Size, shares: Size, share: Share) -> Arc {
-  side: Side = if to % 2 == shares % 2 { :above } else { :below }
+fn share_arc(to: Size, back: Size, share: Share) -> Arc {
+  side: Side = if to % 2 == 0 { :above } else { :below }
   Arc { from: to - back, to, label: :share(share), side }
+}
+
+// Each band lies below the one before, so its arc has nothing to cross on the way up to its sum.
+fn banded_share(to: Size, back: Size, share: Share) -> Arc {
+  Arc { from: to - back, to, label: :share(share), side: :below, band: to - 3 }
 }
 
 fn difference_arcs(depth: Depth, terms: [Int]) -> List<Arc> {

@@ -12,6 +12,10 @@ const widest_pitch = 88
 const tier_height = 27
 const arc_rise = 12
 
+// Bands are this far apart, including the gap above each.
+const band_pitch = 23
+const band_gap = 5
+
 // Where an arc's ends are, and how far it rises from them. `up` is the sign of that direction.
 // Its control points lean in from its ends by `lean`.
 data Curve { start: Int, end: Int, base: Int, rise: Int, up: Int, lean: Int }
@@ -22,10 +26,18 @@ pub fn diagram(cells: [Cell], arcs: [Arc]) -> Block {
   pitch = pitch_for(cells.size)
   top = room_for(arcs, :above)
   var lines = List<Html>(), labels = List<Html>(), tiles = List<Html>()
-  for arc in arcs {
-    curve = curve_of(arc, nesting(arc, arcs), pitch, top)
-    lines.push(arrow(curve, color(arc)))
-    labels.push(label(curve, arc.label.text(), color(arc)))
+  for into in arcs.chunks_by(arc => (arc.row, arc.to)) {
+    if into[0].band is some(band) {
+      lines.push(banded_sum(into, band, pitch, top + tile_height))
+      continue
+    }
+
+    for arc in into {
+      curve = curve_of(arc, nesting(arc, arcs), pitch, top)
+      lines.push(arrow(curve, color(arc)))
+      middle = curve.base + curve.up * (curve.rise + 8)
+      labels.push(label((curve.start + curve.end) / 2, middle, arc))
+    }
   }
 
   for at, cell in cells {
@@ -51,9 +63,14 @@ fn nesting(arc: Arc, arcs: [Arc]) -> Int {
 fn room_for(arcs: [Arc], side: Side) -> Int {
   var room = 0
   for arc in arcs {
-    if arc.side == side {
-      room = max(room, (arc.row + nesting(arc, arcs) + 1) * tier_height)
+    if arc.side != side { continue }
+    reach = if arc.band is some(band) {
+      (band + 1) * band_pitch
+    } else {
+      (arc.row + nesting(arc, arcs) + 1) * tier_height
     }
+
+    room = max(room, reach)
   }
 
   room + 4
@@ -74,7 +91,14 @@ fn curve_of(arc: Arc, nesting: Int, pitch: Int, top: Int) -> Curve {
 }
 
 fn color(arc: Arc) -> Str {
-  is_first = if arc.row > 0 { arc.row % 2 == 1 } else { arc.side == :above }
+  is_first = if arc.band is some(band) {
+    band % 2 == 0
+  } else if arc.row > 0 {
+    arc.row % 2 == 1
+  } else {
+    arc.side == :above
+  }
+
   if is_first { "#1f66b3" } else { "#b4530a" }
 }
 
@@ -87,16 +111,35 @@ fn arrow(curve: Curve, color: Str) -> Html {
   heading = F64(-reach).atan2(F64(lean + 6)).to_degrees().to_fixed(0)
   """
     <path d='M{start} {base} C{start + lean} {control} {end - lean} {control} {end} {base}' fill='none' stroke='{color}' stroke-width='1.4'/>
-    <path d='M1 0 L-7 -3 L-7 3 z' transform='translate({end} {base}) rotate({heading})' fill='{color}'/>
-
+    {arrowhead(end, base, heading, color)}
     """
 }
 
-fn label(curve: Curve, text: Str, color: Str) -> Html {
-  x = (curve.start + curve.end) / 2
-  y = curve.base + curve.up * (curve.rise + 8) + 4
+// Draws the shares of one sum under their tiles, whose lower edge is at `base`.
+fn banded_sum(shares: [Arc], band: Size, pitch: Int, base: Int) -> Html {
+  first = shares[0]
+  left = paper.first_tile + first.from * pitch - paper.tile_width / 2
+  width = (shares.size - 1) * pitch + paper.tile_width
+  top = base + band * band_pitch + band_gap
+  height = band_pitch - band_gap
+  middle = top + height / 2
+  end = paper.first_tile + first.to * pitch
+  labels = shares.map(share => label(paper.first_tile + share.from * pitch, middle, share))
   """
-    <text x='{x}' y='{y}' font-size='12' font-weight='bold' text-anchor='middle' fill='{color}' stroke='#ffffff' stroke-width='4' stroke-linejoin='round' paint-order='stroke'>{text}</text>
+    <rect x='{left}' y='{top}' width='{width}' height='{height}' rx='{height / 2}' fill='none' stroke='{color(first)}' stroke-width='1.4'/>
+    <path d='M{left + width} {middle} C{end} {middle} {end} {middle} {end} {base + 1}' fill='none' stroke='{color(first)}' stroke-width='1.4'/>
+    {arrowhead(end, base + 1, "-90", color(first))}{labels}
+    """
+}
+
+fn arrowhead(x: Int, y: Int, heading: Str, color: Str) -> Html {
+  "<path d='M1 0 L-7 -3 L-7 3 z' transform='translate({x} {y}) rotate({heading})' fill='{color}'/>\n"
+}
+
+// Draws an arc's label, centered on this point.
+fn label(x: Int, y: Int, arc: Arc) -> Html {
+  """
+    <text x='{x}' y='{y + 4}' font-size='12' font-weight='bold' text-anchor='middle' fill='{color(arc)}' stroke='#ffffff' stroke-width='4' stroke-linejoin='round' paint-order='stroke'>{arc.label.text()}</text>
 
     """
 }

@@ -119,6 +119,7 @@ fn highlighted(tiles: [Plate]) -> List<Int> {
 // The drawing has to add up by itself, and to show this rule and not just any that fits.
 fn check_arcs(block: [Element], tiles: [Plate], rule: Rule) {
   drawn = tracing.trace(block, tiles)
+  expect block.any(part => part.is_band()) == (rule is :sum_of_three)
   terms = numbers_on(tiles)
   tracing.check_arithmetic(drawn, terms, reader.kind_of(wording.describe(rule)))
   expect drawn.map(arc => (arc.row, arc.from, arc.to, arc.label, arc.is_above))

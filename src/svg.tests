@@ -75,6 +75,14 @@ pub fn Element.place(self) -> Point {
   @point(@number("x"), @number("y"))
 }
 
+pub fn Element.area(self) -> Area {
+  Point { x, y } = @place()
+  Area { left: x, top: y, right: x + @number("width"), bottom: y + @number("height") }
+}
+
+// A band is an outline around the terms of one sum.
+pub fn Element.is_band(self) -> Bool { @tag == "rect" and @get("fill") == "none" }
+
 pub fn Area.has(self, point: Point) -> Bool {
   @left <= point.x <= @right and @top <= point.y <= @bottom
 }
@@ -85,16 +93,9 @@ pub data Plate { area: Area, text: Text, fill: Text, is_struck_out: Bool }
 // Returns a block's plates from left to right.
 pub fn plates(block: [Element]) -> List<Plate> {
   block
-    .filter(element => element.tag == "rect")
+    .filter(element => element.tag == "rect" and not element.is_band())
     .map(rect => {
-      Point { x, y } = rect.place()
-      area = Area {
-        left: x,
-        top: y,
-        right: x + rect.number("width"),
-        bottom: y + rect.number("height"),
-      }
-
+      area = rect.area()
       inside = block.filter(other => other.tag is "text" | "line" and area.has(other.place()))
       [label] = inside.filter(other => other.tag == "text") else panic("a plate needs one text")
       Plate { area, text: label.text, fill: rect.get("fill"), is_struck_out: inside.size > 1 }

@@ -11,6 +11,7 @@ data Stroke { start: Point, apex: Point, end: Point, label: Text, label_place: P
 // Returns the arcs by row, then by where they end, and then by where they start. Each has to touch
 // two of these tiles, or else two labels.
 pub fn trace(block: [Element], tiles: [Plate]) -> List<Traced> {
+  if block.any(part => part.is_band()) { return trace_bands(block, tiles) }
   var loose = strokes(block), traced = List<Traced>(), row = 0
 
   // An arc stops a little short of what it joins.
@@ -77,6 +78,64 @@ fn stroke_of(curve: Element, heads: [Element], labels: [Element]) -> Stroke {
 
   expect label.get("fill") == curve.get("stroke")
   Stroke { start: curve.point(x0, y0), apex, end, label: label.text, label_place: label.place() }
+}
+
+// Each label in a band stands for the tile straight above it, and the band's one arc leads to their
+// sum. Nothing may cross, or the sums couldn't be told apart at a glance.
+fn trace_bands(block: [Element], tiles: [Plate]) -> List<Traced> {
+  bands = block.filter(part => part.is_band()).map(band => band.area())
+  paths = block.filter(part => part.tag == "path")
+  curves = paths.filter(path => path.get("fill") == "none").map(curve => points_along(curve))
+  labels = block.filter(part => part.is_arc_label())
+  expect curves.size == bands.size and paths.size == 2 * bands.size
+
+  var traced = List<Traced>(), lowest = tiles[0].area.bottom, rightmost = 0
+  for band in bands {
+    [points] = curves.filter(points => points.any(point => band.has(point))) else {
+      panic("just one arc may touch a band")
+    }
+
+    // Each band is below the one before, and each arc is to the right of the one before.
+    end = points[points.size - 1]
+    expect band.top > lowest and band.has(points[0]) and points.all(point => point.x > rightmost)
+    lowest = band.bottom
+    rightmost = end.x
+
+    expect paths.any(head => {
+      head.get("fill") != "none"
+        and numbers_in(head.get("transform"), "translate(# #) rotate(#)") is [x, y, -90]
+        and head.point(x, y) == end
+    })
+
+    to = tiles.find_where(tile => tile.area.has(Point { ..end, y: end.y - 2 })) else {
+      panic("an arc ends at nothing")
+    }
+
+    for label in labels.filter(label => band.has(label.place())) {
+      from = tiles.find_where(tile => tile.area.left < label.place().x < tile.area.right) else {
+        panic("a label is under nothing")
+      }
+
+      traced.push(Traced { row: 0, from, to, label: label.text, is_above: false })
+    }
+  }
+
+  expect traced.size == labels.size
+  traced
+}
+
+fn points_along(curve: Element) -> List<Point> {
+  [x0, y0, x1, y1, x2, y2, x3, y3] = numbers_in(curve.get("d"), "M# # C# # # # # #") else {
+    panic("a curve needs four points")
+  }
+
+  List.filled_by(11, t => curve.point(blend(x0, x1, x2, x3, t), blend(y0, y1, y2, y3, t)))
+}
+
+// Returns one coordinate of a cubic curve, `t` tenths of the way along it.
+fn blend(a: Int, b: Int, c: Int, d: Int, t: Int) -> Int {
+  s = 10 - t
+  (s * s * s * a + 3 * s * s * t * b + 3 * s * t * t * c + t * t * t * d) / 1000
 }
 
 // Works out every arc. A lone arc does something to its number, and several add up their shares.
