@@ -26,7 +26,7 @@
 - The bonus page has up to four patterns, each of a different kind. It prefers terms up to 200, and then the patterns that were confirmed most often. It depends only on the seed, and comes from drafts of its own and not from the sheet's puzzles. A pattern that shares four terms with one of the tutor's puzzles is dropped, the others stay, and its replacement goes last.
 - A rival is a rule that fits the terms that would define it, gets at least one term right beyond those that it starts from, and then disagrees with a shown term.
 - The key names only a rival that got a term right beyond those that define it: the one that lasted longest, or the simplest of those. If there's none, it has no "Ruled out" line. A rival's prediction may be zero or negative.
-- Every page of the saved sheet has lines for a name and date. The saved bonus page draws arcs for both the pattern and the real rule.
+- Every page of the saved sheet has lines for a name and date. The saved bonus page draws arcs for both the pattern and the real rule, in smaller type than the key so that it stays one page. It would run on to a second before it shrank any further.
 - `--check` lists each answer once, with the simplest rule that gives it, from the rules that fit the terms and need no more than those to define them. Among equally simple rules, adding comes before multiplying, first move first.
 - A repair follows the rule that's listed for the tutor's answer, even if another rule would be fair sooner.
 - In a file of questions, a comment may be indented and in any encoding, and a byte-order mark is skipped. A number is just digits, with no sign. Only the first bad line is named.

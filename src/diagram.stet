@@ -1,53 +1,64 @@
 // Draws a row of terms with labeled arcs between them.
 import markup
 import ./arcs { Arc, Side }
-import ./paper { Block, Tile, tile_height }
+import ./paper { Block, Scale, Tile }
 import ./wording
 
 pub data Cell { number: Int, style: Tile }
 
 const widest_pitch = 88
 
-// An arc rises by `arc_rise`, and its label takes up the rest of a tier.
-const tier_height = 27
-const arc_rise = 12
+// An arc rises by `rise`, and its label takes up the rest of a `tier`. There's a `gap` above and
+// below the drawing, and each `band` begins with one.
+data Spacing { tier: Int, rise: Int, band: Int, gap: Int, font: Int }
 
-// Bands are this far apart, including the gap above each.
-const band_pitch = 23
-const band_gap = 5
+table spacing(scale: Scale) -> Spacing {
+  :full    => Spacing { tier: 27, rise: 12, band: 23, gap: 4, font: 12 }
+  :compact => Spacing { tier: 19, rise: 7, band: 18, gap: 4, font: 11 }
+  :tight   => Spacing { tier: 18, rise: 6, band: 16, gap: 2, font: 11 }
+}
 
 // Where an arc's ends are, and how far it rises from them. `up` is the sign of that direction.
 // Its control points lean in from its ends by `lean`.
 data Curve { start: Int, end: Int, base: Int, rise: Int, up: Int, lean: Int }
 
-pub fn diagram(cells: [Cell], arcs: [Arc]) -> Block {
+// Leaving `spare_columns` on the right lines the tiles up with those of a longer row.
+pub fn diagram(cells: [Cell], arcs: [Arc], scale: Scale = :full, spare_columns: Size = 0) -> Block {
   require cells.size >= 2
 
-  pitch = pitch_for(cells.size)
-  top = room_for(arcs, :above)
+  space = spacing(scale)
+  pitch = pitch_for(cells.size + spare_columns)
+  top = room_for(arcs, :above, space)
+  bottom = top + scale.tile_height
   var lines = List<Html>(), labels = List<Html>(), tiles = List<Html>()
   for into in arcs.chunks_by(arc => (arc.row, arc.to)) {
     if into[0].band is some(band) {
-      lines.push(banded_sum(into, band, pitch, top + tile_height))
+      lines.push(banded_sum(into, band, pitch, bottom, space))
       continue
     }
 
     for arc in into {
-      curve = curve_of(arc, nesting(arc, arcs), pitch, top)
+      curve = curve_of(
+        arc,
+        nesting(arc, arcs),
+        pitch,
+        if arc.side == :above { top } else { bottom },
+        space,
+      )
       lines.push(arrow(curve, color(arc)))
-      middle = curve.base + curve.up * (curve.rise + 8)
-      labels.push(label((curve.start + curve.end) / 2, middle, arc))
+      middle = curve.base + curve.up * (curve.rise + (space.tier - space.rise + 1) / 2)
+      labels.push(label((curve.start + curve.end) / 2, middle, arc, space))
     }
   }
 
   for at, cell in cells {
     tiles.push(
-      paper.tile(paper.first_tile + at * pitch, top, wording.number(cell.number), cell.style)
+      paper.tile(paper.first_tile + at * pitch, top, wording.number(cell.number), cell.style, scale)
     )
   }
 
   // The labels go last, so that an arc that crosses one doesn't hide it.
-  Block { height: top + tile_height + room_for(arcs, :below), drawing: "{lines}{tiles}{labels}" }
+  Block { height: bottom + room_for(arcs, :below, space), drawing: "{lines}{tiles}{labels}" }
 }
 
 // Returns the distance between the centers of two tiles.
@@ -60,31 +71,32 @@ fn nesting(arc: Arc, arcs: [Arc]) -> Int {
   arcs.count(other => other.row == arc.row and other.to == arc.to and other.from > arc.from)
 }
 
-fn room_for(arcs: [Arc], side: Side) -> Int {
+fn room_for(arcs: [Arc], side: Side, space: Spacing) -> Int {
   var room = 0
   for arc in arcs {
     if arc.side != side { continue }
     reach = if arc.band is some(band) {
-      (band + 1) * band_pitch
+      (band + 1) * space.band
     } else {
-      (arc.row + nesting(arc, arcs) + 1) * tier_height
+      (arc.row + nesting(arc, arcs) + 1) * space.tier
     }
 
     room = max(room, reach)
   }
 
-  room + 4
+  room + space.gap
 }
 
-fn curve_of(arc: Arc, nesting: Int, pitch: Int, top: Int) -> Curve {
+// `edge` is that of the tiles, on the arc's side.
+fn curve_of(arc: Arc, nesting: Int, pitch: Int, edge: Int, space: Spacing) -> Curve {
   // Each row's labels lie halfway between those of the row before.
   left = paper.first_tile + arc.row * pitch / 2
   inset = if arc.row == 0 { 14 - 10 * nesting } else { 6 }
   Curve {
     start: left + arc.from * pitch + inset,
     end: left + arc.to * pitch - inset,
-    base: if arc.side == :above { top - 1 } else { top + tile_height + 1 + arc.row * tier_height },
-    rise: arc_rise + nesting * tier_height,
+    base: if arc.side == :above { edge - 1 } else { edge + 1 + arc.row * space.tier },
+    rise: space.rise + nesting * space.tier,
     up: if arc.side == :above { -1 } else { 1 },
     lean: if nesting == 0 { 12 } else { 4 },  // A steep arc clears the label inside it.
   }
@@ -116,15 +128,15 @@ fn arrow(curve: Curve, color: Str) -> Html {
 }
 
 // Draws the shares of one sum under their tiles, whose lower edge is at `base`.
-fn banded_sum(shares: [Arc], band: Size, pitch: Int, base: Int) -> Html {
+fn banded_sum(shares: [Arc], band: Size, pitch: Int, base: Int, space: Spacing) -> Html {
   first = shares[0]
   left = paper.first_tile + first.from * pitch - paper.tile_width / 2
   width = (shares.size - 1) * pitch + paper.tile_width
-  top = base + band * band_pitch + band_gap
-  height = band_pitch - band_gap
+  top = base + band * space.band + space.gap
+  height = space.band - space.gap
   middle = top + height / 2
   end = paper.first_tile + first.to * pitch
-  labels = shares.map(share => label(paper.first_tile + share.from * pitch, middle, share))
+  labels = shares.map(share => label(paper.first_tile + share.from * pitch, middle, share, space))
   """
     <rect x='{left}' y='{top}' width='{width}' height='{height}' rx='{height / 2}' fill='none' stroke='{color(first)}' stroke-width='1.4'/>
     <path d='M{left + width} {middle} C{end} {middle} {end} {middle} {end} {base + 1}' fill='none' stroke='{color(first)}' stroke-width='1.4'/>
@@ -137,9 +149,9 @@ fn arrowhead(x: Int, y: Int, heading: Str, color: Str) -> Html {
 }
 
 // Draws an arc's label, centered on this point.
-fn label(x: Int, y: Int, arc: Arc) -> Html {
+fn label(x: Int, y: Int, arc: Arc, space: Spacing) -> Html {
   """
-    <text x='{x}' y='{y + 4}' font-size='12' font-weight='bold' text-anchor='middle' fill='{color(arc)}' stroke='#ffffff' stroke-width='4' stroke-linejoin='round' paint-order='stroke'>{arc.label.text()}</text>
+    <text x='{x}' y='{paper.baseline(y, space.font)}' font-size='{space.font}' font-weight='bold' text-anchor='middle' fill='{color(arc)}' stroke='#ffffff' stroke-width='{space.font / 3}' stroke-linejoin='round' paint-order='stroke'>{arc.label.text()}</text>
 
     """
 }

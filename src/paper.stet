@@ -13,7 +13,6 @@ pub const body_width = page_width - 2 * margin
 // A block's contents begin here, to the right of its badge.
 pub const indent = 62
 pub const tile_width = 52
-pub const tile_height = 32
 pub const first_tile = indent + tile_width / 2
 
 pub const ink = "#1f2a37"
@@ -25,6 +24,13 @@ pub data Block { height: Int, drawing: Html }
 
 // Each of the `blanks` labels a line for the pupil to write on. There's room for two.
 pub data Heading { title: Text, subtitle: Text, footer: Text, blanks: List<Text> = [] }
+
+// The bonus page has two drawings for each pattern, so it's set smaller to stay on one page.
+pub table Scale | line_height: Int | words_font: Int | tile_height: Int | tile_font: Int {
+  full          | 24               | 14              | 32               | 17
+  compact       | 15               | 12              | 20               | 14
+  tight         | 14               | 12              | 18               | 13
+}
 
 pub table Tile | fill: Str | stroke: Str | dashes: Str {
   given        | "#f1f4f8" | "#9aa5b4"   | "none"
@@ -99,8 +105,12 @@ pub fn stack(blocks: [Block]) -> Block {
   }
 }
 
-pub fn sentence(text: Str) -> Block {
-  Block { height: 24, drawing: "<text x='{indent}' y='17' font-size='14'>{text}</text>\n" }
+pub fn sentence(text: Str, scale: Scale = :full) -> Block {
+  y = baseline(scale.line_height / 2, scale.words_font)
+  Block {
+    height: scale.line_height,
+    drawing: "<text x='{indent}' y='{y}' font-size='{scale.words_font}'>{text}</text>\n",
+  }
 }
 
 pub fn small_print(text: Str) -> Block {
@@ -110,17 +120,21 @@ pub fn small_print(text: Str) -> Block {
   }
 }
 
+// Returns where text has to stand for its digits to be centered on `middle`.
+pub fn baseline(middle: Int, font: Int) -> Int { middle + (font + 1) / 3 }
+
 // Draws a box for one term, centered on x.
-pub fn tile(x: Int, top: Int, label: Str, style: Tile) -> Html {
+pub fn tile(x: Int, top: Int, label: Str, style: Tile, scale: Scale = :full) -> Html {
+  height = scale.tile_height
   strike: Html = if style == :mistaken {
-    "<line x1='{x - 21}' y1='{top + 27}' x2='{x + 21}' y2='{top + 5}' stroke='{style.stroke}' stroke-width='1.5'/>\n"
+    "<line x1='{x - 21}' y1='{top + height - 5}' x2='{x + 21}' y2='{top + 5}' stroke='{style.stroke}' stroke-width='1.5'/>\n"
   } else {
     ""
   }
 
   """
-    <rect x='{x - tile_width / 2}' y='{top}' width='{tile_width}' height='{tile_height}' rx='7' fill='{style.fill}' stroke='{style.stroke}' stroke-dasharray='{style.dashes}'/>
-    <text x='{x}' y='{top + 22}' font-size='17' font-weight='bold' text-anchor='middle'>{label}</text>
+    <rect x='{x - tile_width / 2}' y='{top}' width='{tile_width}' height='{height}' rx='7' fill='{style.fill}' stroke='{style.stroke}' stroke-dasharray='{style.dashes}'/>
+    <text x='{x}' y='{baseline(top + height / 2, scale.tile_font)}' font-size='{scale.tile_font}' font-weight='bold' text-anchor='middle'>{label}</text>
     {strike}
     """
 }

@@ -3,7 +3,7 @@ import markup
 import ./arcs { arcs }
 import ./booklet { Booklet }
 import ./diagram { Cell, diagram }
-import ./paper { Block, Heading }
+import ./paper { Block, Heading, Scale }
 import ./puzzle { Puzzle }
 import ./surprise { Surprise }
 import ./wording
@@ -35,10 +35,13 @@ pub fn pages(booklet: Booklet, part: Part) -> List<Text> {
         blocks,
       )
     }
-    :bonus => paper.pages(
-      Heading { title: wording.bonus_title, subtitle: wording.bonus_introduction, footer },
-      booklet.surprises.map(surprise => broken_pattern(surprise)),
-    )
+    :bonus => {
+      heading = Heading { title: wording.bonus_title, subtitle: wording.bonus_introduction, footer }
+      sources =
+        paper.pages(heading, booklet.surprises.map(found => broken_pattern(found, :compact)))
+      if sources.size <= 1 { return sources }
+      paper.pages(heading, booklet.surprises.map(found => broken_pattern(found, :tight)))
+    }
   }
 }
 
@@ -80,23 +83,23 @@ fn solution(number: Int, puzzle: Puzzle) -> Block {
 }
 
 // The pattern's arcs lead to the term that it predicts. That's struck out, and the real terms
-// follow.
-fn broken_pattern(surprise: Surprise) -> Block {
+// follow. Below that are the real terms alone, with the real rule's arcs.
+fn broken_pattern(surprise: Surprise, scale: Scale) -> Block {
   pattern = surprise.pattern
-  var cells = List<Cell>()
-  for at, term in surprise.puzzle.shown {
-    if at == pattern.agreed {
-      cells.push(Cell { number: pattern.predicted, style: :mistaken })
-    }
-
-    cells.push(Cell { number: term, style: if at < pattern.agreed { :given } else { :answer } })
+  puzzle = surprise.puzzle
+  var real = List<Cell>()
+  for at, term in puzzle.shown {
+    real.push(Cell { number: term, style: if at < pattern.agreed { :given } else { :answer } })
   }
 
+  var guessed = copy real
+  guessed.insert(pattern.agreed, Cell { number: pattern.predicted, style: :mistaken })
   lines = wording.describe_surprise(surprise)
   paper.stack([
-    paper.sentence(lines[0]),
-    diagram(cells, arcs(pattern.rule, surprise.pattern_terms())),
-    paper.sentence(lines[1]),
-    paper.sentence(lines[2]),
+    paper.sentence(lines[0], scale),
+    diagram(guessed, arcs(pattern.rule, surprise.pattern_terms()), scale),
+    paper.sentence(lines[1], scale),
+    paper.sentence(lines[2], scale),
+    diagram(real, arcs(puzzle.rule, puzzle.shown), scale, spare_columns: 1),
   ])
 }

@@ -53,12 +53,19 @@ test "the key shows every term and answer, and every arc's label" {
 }
 
 test "the bonus page puts the wrong guess just before the real term" {
-  labels = tile_labels(pages(Booklet(Request { seed: 1, count: 1 }), :bonus)).join(" ")
+  sources = pages(Booklet(Request { seed: 1, count: 1 }), :bonus)
+  labels = texts(sources, "font-size='{Scale.compact.tile_font}' font-weight").join(" ")
   expect labels.contains("1 2 4 8 16 32 31 57")
 }
 
 test "the bonus is one page" {
   expect pages(Booklet(Request { seed: each(0..40), count: 1 }), :bonus).size == 1
+}
+
+test "the tallest bonus pages are one page too, and read back" {
+  made = Booklet(Request { seed: each(4, 8, 649, 2030, 3850), count: 1 })
+  expect pages(made, :bonus).size == 1
+  check_bonus(made)
 }
 
 test "pages that are already in people's folders are still known, whatever the footer becomes" {
@@ -92,10 +99,24 @@ fn check_layout(blocks: [List<Element>]) {
     expect heights.all(y => taken < y < 1076)
     taken = heights.max() else panic("a block is empty")
 
-    plates = svg.plates(block)
-    expect plates.all(plate => plate.area.left >= 48 and plate.area.right <= 746)
-    for at in 1..plates.size { expect plates[at - 1].area.right < plates[at].area.left }
+    for drawing in drawings(block) {
+      plates = svg.plates(drawing)
+      expect plates.all(plate => plate.area.left >= 48 and plate.area.right <= 746)
+      for at in 1..plates.size { expect plates[at - 1].area.right < plates[at].area.left }
+    }
   }
+}
+
+// On the bonus page, a second drawing follows the real rule. It has to lie wholly below the first.
+fn drawings(block: [Element]) -> List<List<Element>> {
+  last = block.find_where(part => part.text.starts_with("The real rule:")) else return [copy block]
+  for at, part in block {
+    if part.tag != "path" {
+      expect (part.place().y > block[last].place().y) == (at > last)
+    }
+  }
+
+  [copy block[..last + 1], copy block[last + 1..]]
 }
 
 fn numbers_on(tiles: [Plate]) -> List<Int> {
@@ -165,17 +186,25 @@ fn check_bonus(made: Booklet) {
   blocks = read_blocks(made, :bonus, ["Patterns That Break", wording.bonus_introduction])
   expect blocks.size == made.surprises.size
   for at, surprise in made.surprises {
-    tiles = svg.plates(blocks[at])
+    [upper, lower] = drawings(blocks[at]) else panic("expected two drawings")
+    tiles = svg.plates(upper)
     terms = numbers_on(tiles.filter(tile => not tile.is_struck_out))
     expect terms == surprise.puzzle.shown
 
-    (agreed, guess) = reader.check_surprise(terms, svg.words(blocks[at], tiles))
+    (agreed, guess) = reader.check_surprise(terms, svg.words(upper, tiles))
     expect tiles[agreed].is_struck_out
     expect numbers_on(tiles) == terms[..agreed] + [guess] + terms[agreed..]
     expect highlighted(tiles) == List.filled_by(terms.size - agreed, later => agreed + 1 + later)
 
     // The pattern's arcs lead to its wrong guess, and none touches a real term after that.
-    check_arcs(blocks[at], tiles[..agreed + 1], surprise.pattern.rule)
+    check_arcs(upper, tiles[..agreed + 1], surprise.pattern.rule)
+
+    // The real rule's arcs make every real term, and the wrong guess is gone.
+    real = svg.plates(lower)
+    expect numbers_on(real) == terms and not real.any(tile => tile.is_struck_out)
+    expect highlighted(real) == List.filled_by(terms.size - agreed, later => agreed + later)
+    expect svg.words(lower, real) == []
+    check_arcs(lower, real, surprise.puzzle.rule)
   }
 }
 
