@@ -5,10 +5,13 @@ import ./grading { defining_terms }
 // It takes this many terms to define the catalog's longest rule. Endless rules fit any fewer.
 pub const opening_size = 5
 
-// Whether only finitely many rules can fit. Three equal terms, such as 5, 5, 5, fit a
-// multiply-then-add rule for every factor.
-pub fn can_fit(terms: [Term]) -> Bool {
-  terms.size >= opening_size and not (terms[0] == terms[1] == terms[2])
+// Whether only finitely many rules can fit.
+pub fn can_fit(terms: [Term]) -> Bool { terms.size >= opening_size and can_solve(terms) }
+
+// Whether these terms define some rules, and only finitely many. Three equal terms, such as
+// 5, 5, 5, fit a multiply-then-add rule for every factor.
+pub fn can_solve(terms: [Term]) -> Bool {
+  terms.size >= 3 and not (terms[0] == terms[1] == terms[2])
 }
 
 // How many terms a rule has to fit to be worth considering: those that define it, and at least one
@@ -22,7 +25,7 @@ spec fn qualifies(rule: Rule, terms: [Term]) -> Bool { fits(rule, terms, terms_t
 // Solves each kind of rule for its numbers, from the first few terms. A division may leave a
 // remainder and later terms may disagree, so ask `agreement` how far each of these really fits.
 pub fn candidates(terms: [Term]) -> List<Rule> {
-  require can_fit(terms)
+  require can_solve(terms)
 
   // No rule that fits the opening is missed, however large its numbers are.
   claim every rule: Rule {
@@ -33,6 +36,9 @@ pub fn candidates(terms: [Term]) -> List<Rule> {
   claim every rule: Rule {
     if qualifies(rule, terms) { result.has(rule) }
   }
+
+  // Three terms define a sum of three, though they're too few for it to qualify.
+  claim result.has(:sum_of_three)
 
   one_move_rules(terms) + two_move_rules(terms) + difference_rules(terms) + sum_rules(terms)
 }
@@ -52,7 +58,7 @@ pub fn agreement(rule: Rule, terms: [Term]) -> Size {
 fn moves(from: Term, to: Term) -> [Move; 2] { [:plus(to - from), :times(to / from)] }
 
 fn one_move_rules(terms: [Term]) -> List<Rule> {
-  require can_fit(terms)
+  require can_solve(terms)
   claim every rule: Rule {
     if rule is :repeat(_) | :growing_factor(_) | :multiply_add(_, _) and qualifies(rule, terms) {
       result.has(rule)
@@ -90,7 +96,7 @@ fn multiply_add_through(a: Term, b: Term, c: Term) -> Rule {
 }
 
 fn two_move_rules(terms: [Term]) -> List<Rule> {
-  require can_fit(terms)
+  require can_solve(terms)
   claim every rule: Rule {
     if rule is :alternate(_, _) | :strands(_, _) and qualifies(rule, terms) { result.has(rule) }
   }
@@ -100,6 +106,7 @@ fn two_move_rules(terms: [Term]) -> List<Rule> {
     for second in moves(terms[1], terms[2]) { rules.push(:alternate(first, second)) }
   }
 
+  if terms.size < 4 { return rules }
   for first in moves(terms[0], terms[2]) {
     for second in moves(terms[1], terms[3]) { rules.push(:strands(first, second)) }
   }
@@ -108,22 +115,27 @@ fn two_move_rules(terms: [Term]) -> List<Rule> {
 }
 
 fn difference_rules(terms: [Term]) -> List<Rule> {
-  require can_fit(terms)
+  require can_solve(terms)
   claim every rule: Rule {
     if rule is :differences(_, _) and qualifies(rule, terms) { result.has(rule) }
   }
 
-  [difference_rule(terms, 2), difference_rule(terms, 3), difference_rule(terms, 4)]
+  var rules: List<Rule> = [difference_rule(terms, 2)]
+  if terms.size > 3 { rules.push(difference_rule(terms, 3)) }
+  if terms.size > 4 { rules.push(difference_rule(terms, 4)) }
+
+  rules
 }
 
 fn difference_rule(terms: [Term], depth: Depth) -> Rule {
-  require can_fit(terms)
+  require terms.size > depth
 
   :differences(depth, terms[depth] - catalog.extrapolate(terms, depth, depth))
 }
 
 fn sum_rules(terms: [Term]) -> List<Rule> {
-  require can_fit(terms)
+  require can_solve(terms)
+  claim result.has(:sum_of_three)
   claim every rule: Rule {
     if rule is :sum_of_two(_) | :sum_of_three | :weighted_sum(_, _) and qualifies(rule, terms) {
       result.has(rule)

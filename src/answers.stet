@@ -1,0 +1,69 @@
+// The answers that the catalog gives to a question, which may be too short to be fair.
+import ./catalog { Move, Rule, Term, expected, fits }
+import ./fitting { agreement, can_solve, candidates }
+import ./grading { defining_terms, rank }
+
+pub data Answer { number: Int, rule: Rule }
+
+// Whether the rule fits the terms, and needs no more than those to define it.
+pub spec fn is_defined_by(rule: Rule, terms: [Term]) -> Bool {
+  fits(rule, terms, terms.size) and defining_terms(rule) <= terms.size
+}
+
+pub spec fn gives(rule: Rule, terms: [Term], number: Int) -> Bool {
+  is_defined_by(rule, terms) and expected(rule, terms, terms.size) == number
+}
+
+// Whether this is the rule to list for that answer.
+pub spec fn is_simplest_for(rule: Rule, terms: [Term], number: Int) -> Bool {
+  gives(rule, terms, number) and every other: Rule {
+    if gives(other, terms, number) { listing_order(rule) <= listing_order(other) }
+  }
+}
+
+// Returns each different answer once, with the simplest rule that gives it, simplest first.
+pub fn answers_to(terms: [Term]) -> List<Answer> {
+  require can_solve(terms)
+  claim every answer in result { is_simplest_for(answer.rule, terms, answer.number) }
+  claim every rule: Rule {
+    if is_defined_by(rule, terms) {
+      any answer in result { answer.number == expected(rule, terms, terms.size) }
+    }
+  }
+
+  claim every at in 0..result.size, earlier in 0..at {
+    result[earlier].number != result[at].number
+      and listing_order(result[earlier].rule) <= listing_order(result[at].rule)
+  }
+
+  var answers = List<Answer>()
+  for rule in defined_rules(terms).sorted_by(rule => listing_order(rule)) {
+    number = rule.predict(terms, terms.size)
+    if not answers.any(answer => answer.number == number) { answers.push(Answer { number, rule }) }
+  }
+
+  answers
+}
+
+fn defined_rules(terms: [Term]) -> List<Rule> {
+  require can_solve(terms)
+  claim every rule: Rule { result.has(rule) == is_defined_by(rule, terms) }
+
+  candidates(terms)
+    .filter(rule => defining_terms(rule) <= terms.size and agreement(rule, terms) == terms.size)
+}
+
+// Lower comes first. Among equally simple rules, adding comes before multiplying, first move first.
+pub fn listing_order(rule: Rule) -> Int {
+  tie_break = match rule {
+    :alternate(first, second) | :strands(first, second) =>
+      2 * move_order(first) + move_order(second)
+    else => 0
+  }
+
+  4 * rank(rule) + tie_break
+}
+
+fn move_order(move: Move) -> Int {
+  if move is :plus(_) { 0 } else { 1 }
+}
