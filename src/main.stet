@@ -1,28 +1,39 @@
 // what-comes-next [--seed N] [--count N] [--grade GRADE] [--out FOLDER]
+// what-comes-next --check FILE
 import cli
 import io
-import ./booklet { Booklet, Count, Request }
+import ./booklet { Booklet, Count, RanOut, Request }
 import ./grading { Grade }
 import ./pictures { Part }
 import ./printout
+import ./questions { BadLine, NoQuestions, Question }
+import ./report { Report }
 
 // Makes number sequence puzzles that have just one answer, with their key.
 data Options {
-  seed: Int?,         // the same seed makes the same puzzles again
-  count: Count = 12,  // how many puzzles to make
-  grade: Grade?,      // make just one grade, and not some of each
-  out: cli.File?,     // save pages of SVG in this folder, and don't print the text
+  seed: Int?,        // the same seed makes the same puzzles again
+  count: Count?,     // how many puzzles to make, if not 12
+  grade: Grade?,     // make just one grade, and not some of each
+  out: cli.File?,    // save pages of SVG in this folder, and don't print the text
+  check: cli.File?,  // say whether the questions in this file are fair, and make no puzzles
 }
+  where check is none or (seed is none and count is none and grade is none and out is none),
+    "--check takes no other option"
 
 Options is cli.Cli {
   count as "-n --count", grade as "--grade", out as "-o --out FOLDER"
 }
+
+const usual_count = 12
 
 // A seed that the program picks is short enough to type again.
 const fresh_seeds = 1_000_000
 
 // Something that isn't a booklet's has the name that a page needs.
 data InTheWay { name: Text }
+
+// Why the program stops, in words for the tutor.
+data Refusal { exit_code: u8, message: LogLine }
 
 // Returns the names of the files that it saved, one on each line.
 fn save_pages(made: Booklet, folder: Path) -> Text {
@@ -104,18 +115,43 @@ fn deliver(made: Booklet, out: cli.File?) {
   io.with_stdout(add => add(text))
 }
 
+fn read_questions(path: Path) -> List<Question> {
+  questions.parse(io.read(path)) catch e {
+    message: LogLine = match e {
+      io.Error(reason) => "can't read {reason}"
+      BadLine(bad) => "{path}, line {bad.line}: {bad.mistake.message}"
+      NoQuestions(_) => "{path} has no questions"
+    }
+
+    fail Refusal { exit_code: 2, message }
+  }
+}
+
+// Returns the exit code.
+fn check_questions(path: Path) -> u8 {
+  report = Report.of(read_questions(path))
+  io.with_stdout(add => add(report.text))
+  if report.is_all_fair { 0 } else { 1 }
+}
+
+fn make_booklet(options: Options) {
+  seed = options.seed else Random.below(fresh_seeds)
+  count = options.count else usual_count
+  deliver(Booklet(Request { seed, count, grade: options.grade }), options.out)
+}
+
 fn main() -> u8 {
   options = cli.read<Options>("what-comes-next") catch e { return cli.report(e) }
-  seed = options.seed else Random.below(fresh_seeds)
-  made = Booklet(Request { seed, count: options.count, grade: options.grade }) catch e {
-    return io.report(
-      1,
-      "what-comes-next: needed {e.wanted} different {e.grade.name} puzzles, but found only {e.found}",
-    )
-  }
-
-  deliver(made, options.out) catch e {
+  {
+    if options.check is some(file) { return check_questions(file.path()) }
+    make_booklet(options)
+  } catch e {
     return match e {
+      Refusal(refusal) => io.report(refusal.exit_code, "what-comes-next: {refusal.message}")
+      RanOut(short) => io.report(
+        1,
+        "what-comes-next: needed {short.wanted} different {short.grade.name} puzzles, but found only {short.found}",
+      )
       InTheWay(file) => io.report(
         3,
         "what-comes-next: nothing was saved, because {file.name} in that folder isn't a booklet's page. Move it, or choose another folder.",

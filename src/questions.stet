@@ -8,7 +8,7 @@ pub const most_terms = 9
 pub data Question { line: Int, terms: List<Term>, answer: Term }
   where 3 <= terms.size <= most_terms and not (terms[0] == terms[1] == terms[2])
 
-pub table Mistake | message: Str {
+pub table Mistake | message: LogLine {
   no_answer       | "expected some terms and then one answer, as in 2, 4, 8 = 16"
   bad_number      | "expected whole numbers from 1 to 9999, as in 2, 4, 8 = 16"
   wrong_size      | "a question needs three to nine terms"

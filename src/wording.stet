@@ -53,6 +53,9 @@ pub fn number(n: Int) -> Text {
 
 pub fn list_terms(terms: [Term]) -> Text { terms.map(term => "{term}").join(", ") }
 
+// Writes a question as the tutor's file does.
+pub fn equation(terms: [Term], answer: Term) -> Text { "{list_terms(terms)} = {answer}" }
+
 // Returns the options that make this booklet again.
 pub fn options(request: Request) -> Text {
   grade = if request.grade is some(only) { " --grade {only.name}" } else { "" }
