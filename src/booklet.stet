@@ -3,11 +3,9 @@ import random { Rng }
 import ./catalog { Rule, Term }
 import ./drafting
 import ./grading { Family, Grade }
+import ./overlap { runs_in }
 import ./puzzle { Puzzle }
 import ./surprise { Surprise }
-
-// Two sequences that share this many terms in a row could give each other's answers away.
-const telling_run = 4
 
 // A family is taken to be used up after this many drafts in a row give nothing new.
 const attempts_per_puzzle = 500
@@ -176,8 +174,7 @@ type Used { runs: Set<List<Term>> = Set(), rules: Set<Rule> = Set() }
 
 // Returns false, and changes nothing, if the terms share a run with any that were added before.
 fn Used.add_if_new(edit self, terms: [Term]) -> Bool {
-  var runs = List<List<Term>>()
-  for end in telling_run..=terms.size { runs.push(copy terms[end - telling_run..end]) }
+  runs = runs_in(terms)
   if runs.any(run => @runs.has(run)) { return false }
   @runs.extend(runs)
   true
