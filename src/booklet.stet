@@ -4,6 +4,7 @@ import ./catalog { Rule, Term }
 import ./drafting
 import ./grading { Family, Grade }
 import ./overlap { runs_in }
+import ./own { Own }
 import ./puzzle { Puzzle }
 import ./surprise { Surprise }
 
@@ -19,10 +20,11 @@ const bonus_drafts_per_family = 60
 // A pattern is more of a surprise if its terms are no larger than this, and so easy to follow.
 const small_term = 200
 
-pub type Count = Int where it >= 1
+pub type Count = Int where it >= 0
 
-// With no grade, the puzzles are shared evenly among the grades.
-pub data Request { seed: Int, count: Count, grade: Grade? = none }
+// The count and grade are those of the puzzles to make, besides the tutor's own. With no grade,
+// they're shared evenly among the grades.
+pub data Request { seed: Int, count: Count, grade: Grade? = none, own: Own? = none }
 
 pub data Booklet { request: Request, puzzles: List<Puzzle>, surprises: List<Surprise> }
 
@@ -32,29 +34,37 @@ pub data RanOut { grade: Grade, found: Int, wanted: Int }
 pub fn Booklet.new(request: Request) -> Booklet {
   claim if succeeds { result.request == request and is_varied(result.surprises) }
   claim if succeeds {
-    result.puzzles.size == request.count
+    result.puzzles.size == request.count + request.own_puzzles().size
       and has_grades_asked_for(result.puzzles, request)
       and is_easiest_first(result.puzzles)
       and every puzzle in result.puzzles { 5 <= puzzle.shown.size <= 9 }
   }
 
+  // Each grade begins with all of the tutor's puzzles of that grade, in their order.
+  claim if succeeds {
+    every grade: Grade {
+      of_grade(grade, result.puzzles).starts_with(of_grade(grade, request.own_puzzles()))
+    }
+  }
+
   var rng = random.new(request.seed), used = Used {}, puzzles = List<Puzzle>()
+  own = request.own_puzzles()
+  for puzzle in own { used.runs.extend(runs_in(puzzle.terms())) }
 
   // These go first, since a long list of puzzles could use up every opening that they need.
   surprises = choose_surprises(edit used, edit rng)
   for done, grade in Grade.all {
-    invariant every puzzle in puzzles {
-      Int(puzzle.grade()) < done and request.share(puzzle.grade()) > 0
-    }
-
+    invariant every puzzle in puzzles { Int(puzzle.grade()) < done }
     invariant is_easiest_first(puzzles)
     invariant every other: Grade {
-      count_of(other, puzzles) == if Int(other) < done { request.share(other) } else { 0 }
+      count_of(other, puzzles)
+        == if Int(other) < done { count_of(other, own) + request.share(other) } else { 0 }
     }
 
     invariant puzzles.size
       == count_of(:easy, puzzles) + count_of(:medium, puzzles) + count_of(:hard, puzzles)
 
+    puzzles.append(own.filter(puzzle => puzzle.grade() == grade))
     puzzles.append(choose_puzzles(grade, request.share(grade), edit used, edit rng))
   }
 
@@ -63,11 +73,19 @@ pub fn Booklet.new(request: Request) -> Booklet {
 
 spec fn has_grades_asked_for(puzzles: [Puzzle], request: Request) -> Bool {
   if request.grade is some(only) {
-    return every puzzle in puzzles { puzzle.grade() == only }
+    return every grade: Grade { grade == only or count_made(grade, puzzles, request) == 0 }
   }
 
-  hard = count_of(:hard, puzzles)
-  hard <= count_of(:medium, puzzles) <= count_of(:easy, puzzles) <= hard + 1
+  hard = count_made(:hard, puzzles, request)
+  hard <= count_made(:medium, puzzles, request) <= count_made(:easy, puzzles, request) <= hard + 1
+}
+
+spec fn count_made(grade: Grade, puzzles: [Puzzle], request: Request) -> Int {
+  count_of(grade, puzzles) - count_of(grade, request.own_puzzles())
+}
+
+spec fn of_grade(grade: Grade, puzzles: [Puzzle]) -> [Puzzle] {
+  puzzles.filter(puzzle => puzzle.grade() == grade)
 }
 
 spec fn count_of(grade: Grade, puzzles: [Puzzle]) -> Int {
@@ -83,6 +101,10 @@ spec fn is_varied(surprises: [Surprise]) -> Bool {
   surprises.size <= 4 and every at in 0..surprises.size, earlier in 0..at {
     grading.family(surprises[earlier].pattern.rule) != grading.family(surprises[at].pattern.rule)
   }
+}
+
+fn Request.own_puzzles(self) -> List<Puzzle> {
+  if @own is some(own) { own.entries.map(entry => entry.puzzle) } else { [] }
 }
 
 fn Request.share(self, grade: Grade) -> Int {
@@ -138,12 +160,11 @@ fn new_puzzle(family: Family, edit used: Used, edit rng: Rng) -> Puzzle? {
   none
 }
 
-// Saves the long agreements from a batch of drafts, and picks the most convincing. No two have the
-// same kind of pattern, and at most two have the same kind of real rule, if that fills the page.
+// Saves the long agreements from a batch of drafts, and picks the most convincing.
 fn choose_surprises(edit used: Used, edit rng: Rng) -> List<Surprise> {
   claim is_varied(result)
 
-  var saved = List<Surprise>(), chosen = List<Surprise>()
+  var saved = List<Surprise>()
   for family in Family.all {
     for _ in 0..bonus_drafts_per_family {
       saved.append(surprise.surprises_near(drafting.draft(family, edit rng)))
@@ -154,8 +175,25 @@ fn choose_surprises(edit used: Used, edit rng: Rng) -> List<Surprise> {
   saved.sort_by(
     found => (found.puzzle.shown.any(term => term > small_term), -found.confirmations())
   )
-  for most_alike in [2, surprises_per_page] {
-    for found in saved {
+
+  // The seed's usual patterns get the first places, so that a replacement can't push one out.
+  var nothing_used = Used {}
+  usual = fill_page([], saved, edit nothing_used)
+  fill_page(usual, saved, edit used)
+}
+
+// No two have the same kind of pattern, and at most two have the same kind of real rule, if that
+// fills the page.
+fn fill_page(usual: [Surprise], saved: [Surprise], edit used: Used) -> List<Surprise> {
+  claim is_varied(result)
+
+  var chosen = List<Surprise>()
+  for (offered, most_alike) in [
+    (usual, surprises_per_page),
+    (saved, 2),
+    (saved, surprises_per_page),
+  ] {
+    for found in offered {
       if chosen.size == surprises_per_page { return chosen }
       same_pattern = chosen.count(other => is_same_family(other.pattern.rule, found.pattern.rule))
       same_rule = chosen.count(other => is_same_family(other.puzzle.rule, found.puzzle.rule))

@@ -1,3 +1,5 @@
+import ./questions { Question }
+
 type SmallCount = Int where 1 <= it <= 40
 
 fn grades(request: Request) -> List<Grade> { Booklet(request).puzzles.map(found => found.grade()) }
@@ -84,4 +86,66 @@ test "within a grade, each kind of rule comes once in every round" (seed: Int, g
 test "the bonus page depends only on the seed" (seed: Int, count: SmallCount, grade: Grade?) {
   expect Booklet(Request { seed, count, grade }).surprises
     == Booklet(Request { seed, count: 1 }).surprises
+}
+
+fn own_of(puzzles: [Puzzle]) -> Own {
+  Own("mine.txt", puzzles.map(found => Question {
+    line: 1,
+    terms: found.shown,
+    answer: found.answer,
+  }))
+}
+
+fn own_in(file: Str) -> Own { Own("mine.txt", questions.parse(file)) }
+
+test "within a grade the tutor's puzzles come first, in order, whatever grade is asked for" {
+  own = own_in(
+    "101, 102, 104, 307 = 513\n311, 312, 314 = 317\n500, 490, 480 = 470\n7, 107, 207 = 307"
+  )
+  made = Booklet(Request { seed: 1, count: 2, grade: :medium, own }).puzzles
+  usual = Booklet(Request { seed: 1, count: 2, grade: :medium }).puzzles
+  mine = own.entries.map(entry => entry.puzzle)
+  expect made == [mine[2], mine[3], mine[1], usual[0], usual[1], mine[0]]
+}
+
+fn shares_four_terms(a: [Term], b: [Term]) -> Bool {
+  for i in 0..=a.size - 4 {
+    for j in 0..=b.size - 4 {
+      if a[i..i + 4] == b[j..j + 4] { return true }
+    }
+  }
+
+  false
+}
+
+fn check_no_overlap(made: Booklet) {
+  sequences = made.puzzles.map(found => found.shown + [found.answer])
+    + made.surprises.map(found => found.puzzle.shown)
+  for at, terms in sequences {
+    expect not sequences[..at].any(earlier => shares_four_terms(earlier, terms))
+  }
+}
+
+test "made puzzles give way to the tutor's, and others replace them" (
+  seed: Int,
+  count: SmallCount,
+) {
+  usual = Booklet(Request { seed, count })
+  made = Booklet(Request { seed, count, own: own_of(usual.puzzles) })
+  expect made.puzzles.size == 2 * count and usual.puzzles.all(found => made.puzzles.has(found))
+  expect made.surprises == usual.surprises
+  check_no_overlap(made)
+}
+
+test "a bonus pattern gives way to the tutor's puzzle, and the other three stay" {
+  seed = each(0, 1, 2, 3, 4, 5, 6, 7, 101, 112, 197)
+  var usual = Booklet(Request { seed, count: 0 }).surprises
+  taken = usual.remove(each(0..4))
+  terms = taken.puzzle.shown
+  own = Own("mine.txt", [
+    Question { line: 1, terms: terms[..terms.size - 1], answer: terms[terms.size - 1] },
+  ])
+  made = Booklet(Request { seed, count: 6, own })
+  expect made.surprises.size == 4 and made.surprises[..3] == usual
+  check_no_overlap(made)
 }

@@ -2,12 +2,14 @@
 // what-comes-next --check FILE
 import cli
 import io
-import ./booklet { Booklet, Count, RanOut, Request }
+import ./booklet { Booklet, RanOut, Request }
 import ./grading { Grade }
 import ./pictures { Part }
 import ./printout
 import ./questions { BadLine, NoQuestions, Question }
 import ./report { Report }
+
+type Count = Int where it >= 1
 
 // Makes number sequence puzzles that have just one answer, with their key.
 data Options {

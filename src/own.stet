@@ -9,6 +9,7 @@ pub data Entry { line: Int, puzzle: Puzzle, is_repaired: Bool }
 
 // The entries are in the file's order, and no two share a run of terms.
 pub type Own { pub readonly file_name: Text, pub readonly entries: List<Entry> }
+  claim every entry in @entries { entry.puzzle.shown.size <= 9 }
 
 pub type Problem = no_repair(line: Int) | clash(earlier: Int, later: Int, run: List<Term>)
 pub data Unusable { problems: List<Problem> }
