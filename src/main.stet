@@ -1,25 +1,29 @@
-// what-comes-next [--seed N] [--count N] [--grade GRADE] [--out FOLDER]
+// what-comes-next [--seed N] [--count N] [--grade GRADE] [--out FOLDER] [--own FILE]
 // what-comes-next --check FILE
 import cli
 import io
-import ./booklet { Booklet, RanOut, Request }
+import system
+import ./booklet { Booklet, Count, RanOut, Request }
 import ./grading { Grade }
+import ./own { Own, Problem, Unusable }
 import ./pictures { Part }
 import ./printout
 import ./questions { BadLine, NoQuestions, Question }
 import ./report { Report }
-
-type Count = Int where it >= 1
+import ./wording
 
 // Makes number sequence puzzles that have just one answer, with their key.
 data Options {
   seed: Int?,        // the same seed makes the same puzzles again
-  count: Count?,     // how many puzzles to make, if not 12
+  count: Count?,     // how many puzzles to make besides your own, if not 12
   grade: Grade?,     // make just one grade, and not some of each
   out: cli.File?,    // save pages of SVG in this folder, and don't print the text
-  check: cli.File?,  // say whether the questions in this file are fair, and make no puzzles
+  own: cli.File?,    // add the questions in this file, written one to a line as 2, 4, 8 = 16
+  check: cli.File?,  // say whether the questions in this file are fair, and make no booklet
 }
-  where check is none or (seed is none and count is none and grade is none and out is none),
+  where count != 0 or own is not none, "--count must be at least 1, unless there's --own",
+    check is none
+      or (seed is none and count is none and grade is none and out is none and own is none),
     "--check takes no other option"
 
 Options is cli.Cli {
@@ -139,7 +143,32 @@ fn check_questions(path: Path) -> u8 {
 fn make_booklet(options: Options) {
   seed = options.seed else Random.below(fresh_seeds)
   count = options.count else usual_count
-  deliver(Booklet(Request { seed, count, grade: options.grade }), options.out)
+  own: Own? = if options.own is some(file) {
+    Own(file_name(file.setting().path_text()), read_questions(file.path()))
+  } else {
+    none
+  }
+
+  made = Booklet(Request { seed, count, grade: options.grade, own })
+  if own is some(found) { log_repairs(found) }
+  deliver(made, options.out)
+}
+
+fn file_name(path: Str) -> Str { path.cut_last('/').1 else path }
+
+fn log_repairs(own: Own) {
+  for entry in own.entries {
+    if not entry.is_repaired { continue }
+    asked = system.unquoted_line(wording.equation(entry.puzzle.shown, entry.puzzle.answer))
+    Log.line("what-comes-next: line {entry.line} isn't fair, so the booklet asks instead: {asked}")
+  }
+}
+
+fn describe_problem(problem: Problem) -> LogLine {
+  match problem {
+    :no_repair(line) => "line {line} isn't fair, and has no repair. --check says why."
+    :clash(earlier, later, run) => "line {earlier} and line {later} would both have {system.unquoted_line(wording.list_terms(run))}. Take one of them out."
+  }
 }
 
 fn main() -> u8 {
@@ -150,6 +179,13 @@ fn main() -> u8 {
   } catch e {
     return match e {
       Refusal(refusal) => io.report(refusal.exit_code, "what-comes-next: {refusal.message}")
+      Unusable(unusable) => {
+        for problem in unusable.problems {
+          Log.line("what-comes-next: {describe_problem(problem)}")
+        }
+
+        1
+      }
       RanOut(short) => io.report(
         1,
         "what-comes-next: needed {short.wanted} different {short.grade.name} puzzles, but found only {short.found}",

@@ -120,7 +120,9 @@ test "the options on the last line make the same booklet again" with scenarios {
 
 test "wrong options are refused" with scenarios {
   with_tool(() => {
-    refused = run_command(each("--count 0", "--grade tricky", "--seed x", "extra"))
+    refused = run_command(
+      each("--count 0", "--count -1 --own mine.txt", "--grade tricky", "--seed x", "extra")
+    )
     expect refused.exit_code == 2 and refused.stdout == ""
   })
 }
@@ -524,7 +526,104 @@ test "--check names a file that's missing, is a folder or has no questions" with
 test "--check takes no other option, even one with its usual value" with scenarios {
   with_tool(() => {
     write_file("mine.txt", "3, 7, 11, 15, 19 = 23\n")
-    other = each("--seed 1", "--count 12", "--grade easy", "--out week")
+    other = each("--seed 1", "--count 12", "--grade easy", "--out week", "--own mine.txt")
     expect_refusal(run_command("--check mine.txt {other}"), 2, ["--check"])
   })
+}
+
+const week_1 = """
+  1, 2, 4, 7, 13, 24 = 44
+  1, 3, 7, 15 = 31
+  100, 90, 80, 70, 60 = 50
+  1, 1, 2, 3, 5, 8 = 13
+
+  """
+
+test "--own prints the tutor's questions, and names the line that it repaired" with scenarios {
+  with_tool(() => {
+    write_file("term/week-1.txt", week_1)
+    expect run_command("--own term/week-1.txt --seed 7 --count 0") == CommandResult {
+      stderr: "what-comes-next: line 2 isn't fair, so the booklet asks instead: 1, 3, 7, 15, 31, 63 = 127\n",
+      stdout: """
+        WHAT COMES NEXT
+        Write the next number, and the rule that you used.
+
+          1. easy    100, 90, 80, 70, 60, __
+          2. medium  1, 3, 7, 15, 31, 63, __
+          3. medium  1, 1, 2, 3, 5, 8, __
+          4. hard    1, 2, 4, 7, 13, 24, __
+
+        KEY
+
+          1. 50    Each time, subtract 10.
+          2. 127   Each time, multiply by 2, then add 1.
+          3. 13    Add up the last two terms.
+                   Ruled out: “Multiply by 1, then by 2, then by 3, and so on.” Term 4 would be 6.
+          4. 44    Add up the last three terms.
+                   Ruled out: “The differences go up by 1 each time.” Term 5 would be 11.
+
+        BONUS: PATTERNS THAT BREAK
+        Each of these keeps to a simple rule for long enough to fool you.
+
+          8, 11, 19, 30, 49, 88, 166
+             It looks like this: Add up the last two terms.
+             That works for 5 terms. But the next is 88, not 79!
+             The real rule: The third differences go up by 7 each time.
+          2, 4, 8, 16, 32, 28, 128, 40
+             It looks like this: Each time, multiply by 2.
+             That works for 5 terms. But the next is 28, not 64!
+             The real rule: Two strands take turns. In the first, multiply by 4. In the second, add 12.
+          5, 10, 15, 20, 25, 40, 35, 80
+             It looks like this: Each time, add 5.
+             That works for 5 terms. But the next is 40, not 30!
+             The real rule: Two strands take turns. In the first, add 10. In the second, multiply by 2.
+          1, 1, 2, 6, 24, 76, 191
+             It looks like this: Multiply by 1, then by 2, then by 3, and so on.
+             That works for 5 terms. But the next is 76, not 120!
+             The real rule: The third differences go up by 9 each time.
+
+        Made with --seed 7 --count 0 --own week-1.txt
+
+        """,
+    }
+  })
+}
+
+test "--own saves the same booklet, which a later one replaces" with scenarios {
+  with_tool(() => {
+    write_file("term/week-1.txt", week_1)
+    saved = run_command("--own term/week-1.txt --seed 7 --count 9 --grade easy --out week")
+    own = Own("week-1.txt", questions.parse(week_1))
+    check_saved(
+      Request { seed: 7, count: 9, grade: :easy, own },
+      CommandResult { ..saved, stderr: "" },
+    )
+    expect (read_file("week/puzzles-2.svg") else "").contains(
+      ">Made with --seed 7 --count 9 --grade easy --own week-1.txt<"
+    )
+    check_saved(Request { seed: 2, count: 2 }, run_command("--seed 2 -n 2 --out week"))
+  })
+}
+
+test "--own prints and saves nothing if a question can't be used" with scenarios {
+  with_tool(() => {
+    command = "--own mine.txt --seed 7{each("", " --out week")}"
+    expect_refusal(run_command(command), 2, ["mine.txt"])
+    write_file("mine.txt", "# Nothing yet\n")
+    expect_refusal(run_command(command), 2, ["mine.txt"])
+    write_file("mine.txt", "1, 4, 9 = 16\n2, 3 = 5\n")
+    expect_refusal(run_command(command), 2, ["line 2"])
+    write_file("mine.txt", "1, 4, 9 = 16\n2, 3, 5, 7 = 11\n")
+    expect_refusal(run_command(command), 1, ["line 2"])
+    write_file("mine.txt", "1, 4, 9 = 16\n100, 90, 80 = 70\n9, 16, 25, 36, 49 = 64\n")
+    expect_refusal(run_command(command), 1, ["line 1", "line 3"])
+    expect files_in_week().size == 0
+  })
+}
+
+test "a file's name can't break the footer, or pass for another page's number" {
+  own = Own("Q&A\n<b>Page 2 of 2", questions.parse(week_1))
+  page = pictures.pages(Booklet(Request { seed: 1, count: 0, own }), :puzzles)[0]
+  expect page.contains(" --own Q&amp;A\u{fffd}&lt;b&gt;Page 2 of 2<")
+  expect pictures.is_page(page, 1) and not pictures.is_page(page, 2)
 }

@@ -1,4 +1,5 @@
 // The words that the printed booklet and its pictures share.
+import printf
 import ./booklet { Request }
 import ./catalog { Move, Rule, Term }
 import ./puzzle { Puzzle }
@@ -59,7 +60,13 @@ pub fn equation(terms: [Term], answer: Term) -> Text { "{list_terms(terms)} = {a
 // Returns the options that make this booklet again.
 pub fn options(request: Request) -> Text {
   grade = if request.grade is some(only) { " --grade {only.name}" } else { "" }
-  "--seed {request.seed} --count {request.count}{grade}"
+  own = if request.own is some(found) {
+    " --own {printf.replace_control_chars(found.file_name)}"
+  } else {
+    ""
+  }
+
+  "--seed {request.seed} --count {request.count}{grade}{own}"
 }
 
 fn describe_move(move: Move) -> Text {
