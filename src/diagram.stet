@@ -47,7 +47,7 @@ pub fn diagram(cells: [Cell], arcs: [Arc], scale: Scale = :full, spare_columns: 
       )
       lines.push(arrow(curve, color(arc)))
       middle = curve.base + curve.up * (curve.rise + (space.tier - space.rise + 1) / 2)
-      labels.push(label((curve.start + curve.end) / 2, middle, arc, space))
+      labels.push(label((curve.start + curve.end) / 2, middle, arc, pitch, space))
     }
   }
 
@@ -136,7 +136,8 @@ fn banded_sum(shares: [Arc], band: Size, pitch: Int, base: Int, space: Spacing) 
   height = space.band - space.gap
   middle = top + height / 2
   end = paper.first_tile + first.to * pitch
-  labels = shares.map(share => label(paper.first_tile + share.from * pitch, middle, share, space))
+  labels =
+    shares.map(share => label(paper.first_tile + share.from * pitch, middle, share, pitch, space))
   """
     <rect x='{left}' y='{top}' width='{width}' height='{height}' rx='{height / 2}' fill='none' stroke='{color(first)}' stroke-width='1.4'/>
     <path d='M{left + width} {middle} C{end} {middle} {end} {middle} {end} {base + 1}' fill='none' stroke='{color(first)}' stroke-width='1.4'/>
@@ -148,10 +149,12 @@ fn arrowhead(x: Int, y: Int, heading: Str, color: Str) -> Html {
   "<path d='M1 0 L-7 -3 L-7 3 z' transform='translate({x} {y}) rotate({heading})' fill='{color}'/>\n"
 }
 
-// Draws an arc's label, centered on this point.
-fn label(x: Int, y: Int, arc: Arc, space: Spacing) -> Html {
+// Draws an arc's label, centered on this point. A long one shrinks, to keep clear of the next.
+fn label(x: Int, y: Int, arc: Arc, pitch: Int, space: Spacing) -> Html {
+  text = arc.label.text()
+  font = paper.font_to_fit(text, pitch - 8, space.font)
   """
-    <text x='{x}' y='{paper.baseline(y, space.font)}' font-size='{space.font}' font-weight='bold' text-anchor='middle' fill='{color(arc)}' stroke='#ffffff' stroke-width='{space.font / 3}' stroke-linejoin='round' paint-order='stroke'>{arc.label.text()}</text>
+    <text x='{x}' y='{paper.baseline(y, font)}' font-size='{font}' font-weight='bold' text-anchor='middle' fill='{color(arc)}' stroke='#ffffff' stroke-width='{space.font / 3}' stroke-linejoin='round' paint-order='stroke'>{text}</text>
 
     """
 }

@@ -10,6 +10,9 @@ const body_top = 124
 const body_bottom = 1066
 pub const body_width = page_width - 2 * margin
 
+// This leaves room for the page's number.
+const footer_width = body_width - 90
+
 // A block's contents begin here, to the right of its badge.
 pub const indent = 62
 pub const tile_width = 52
@@ -63,13 +66,14 @@ pub fn pages(heading: Heading, blocks: [Block]) -> List<Text> {
 fn page(heading: Heading, body: [Html], page_number: Str) -> Html {
   right = page_width - margin
   foot = body_bottom + 22
+  footer_font = font_to_fit(heading.footer, footer_width, 10)
   """
     <svg xmlns='http://www.w3.org/2000/svg' width='210mm' height='297mm' viewBox='0 0 {page_width} {page_height}' font-family='Helvetica, Arial, sans-serif' fill='{ink}'>
     <rect width='{page_width}' height='{page_height}' fill='#ffffff'/>
     <text x='{margin}' y='74' font-family='Georgia, serif' font-size='30' font-weight='bold'>{heading.title}</text>
     <text x='{margin}' y='98' font-size='14' fill='{gray}'>{heading.subtitle}</text>
     {blank_lines(heading.blanks)}<line x1='{margin}' y1='112' x2='{right}' y2='112' stroke='{ink}' stroke-width='2'/>
-    {body}<text x='{margin}' y='{foot}' font-size='10' fill='{gray}'>{heading.footer}</text>
+    {body}<text x='{margin}' y='{foot}' font-size='{footer_font}' fill='{gray}'>{heading.footer}</text>
     <text x='{right}' y='{foot}' font-size='10' fill='{gray}' text-anchor='end'>{page_number}</text>
     </svg>
 
@@ -118,6 +122,13 @@ pub fn small_print(text: Str) -> Block {
     height: 20,
     drawing: "<text x='{indent}' y='15' font-size='10.5' fill='{gray}'>{text}</text>\n",
   }
+}
+
+// Returns the usual size of type, or a smaller one if the text needs it. A character is taken to be
+// as wide as a digit, which is five ninths of the size.
+pub fn font_to_fit(text: Str, width: Int, usual: Int) -> Int {
+  needed = text.char_count() * 5
+  if needed * usual <= width * 9 { usual } else { width * 9 / needed }
 }
 
 // Returns where text has to stand for its digits to be centered on `middle`.

@@ -1,11 +1,16 @@
 import random
 import ./booklet { Request }
-import ./catalog { Rule }
+import ./catalog { Rule, Term }
 import ./drafting
 import ./grading { Family, Grade }
+import ./own { Own }
+import ./questions { Question }
 import ./reader { split_numbers }
 import ./tracing
 import ./svg { Element, Plate }
+import ./fitting
+import ./answers
+import ./verdict
 
 type SmallCount = Int where 1 <= it <= 20
 
@@ -243,4 +248,51 @@ test "any pattern that's found is drawn right, whether or not it's chosen" {
   }
 
   expect kinds.size >= 7
+}
+
+// Made puzzles never have nine terms, or numbers like these in their rules.
+const unusual_questions = """
+  5000, 5001, 4999, 5003, 4995, 5011, 4979, 5043, 4915 = 5171
+  9000, 9001, 9002, 9004, 9007, 9012, 9020, 9033, 9054 = 9088
+  1, 9999, 1, 9999, 1, 9999, 1, 9999, 1 = 9999
+  3, 5, 5, 5, 5 = 5
+  1, 1, 2, 4, 7, 13, 24, 44, 81 = 149
+  1, 2, 5, 12, 29, 70, 169, 408, 985 = 2378
+  1, 2, 4, 8, 16, 31, 57, 99, 163 = 256
+  """
+
+fn unusual_booklet(file_name: Str) -> Booklet {
+  Booklet(Request { seed: 1, count: 0, own: Own(file_name, questions.parse(unusual_questions)) })
+}
+
+test "the tutor's puzzles read back like any others" {
+  made = unusual_booklet("mine.txt")
+  check_sheet(made)
+  check_key(made)
+  check_bonus(made)
+}
+
+test "long labels and a long file's name are set smaller, and other text isn't" {
+  usual = pages(unusual_booklet("mine.txt"), :key)
+  expect texts(usual, "font-size='10' font-weight") == List.filled(9, "×−2 +15001")
+  expect texts(usual, "font-size='10' fill").has("Made with --seed 1 --count 0 --own mine.txt")
+
+  name = "chapter-3-".repeat(12)
+  expect texts(pages(unusual_booklet(name), :puzzles), "font-size='7'")
+    == ["Made with --seed 1 --count 0 --own {name}"]
+}
+
+type Nudge = Int where 1 <= it <= 12
+
+test "whichever listed answer the tutor gives, its repair is drawn right" (
+  nudges: [Nudge; 5],
+  is_large: Bool,
+) {
+  terms: List<Term> = nudges[..each(3..=5)].map(nudge => nudge + if is_large { 5_000 } else { 0 })
+  if not fitting.can_solve(terms) { return }
+  for listed in answers.answers_to(terms) {
+    answer = Term.of(listed.number) else continue
+    :repaired(puzzle) = verdict.verdict_on(Question { line: 1, terms, answer }) else continue
+    check_key(Booklet { request: Request { seed: 1, count: 1 }, puzzles: [puzzle], surprises: [] })
+  }
 }
