@@ -36,8 +36,23 @@ pub fn answers_to(terms: [Term]) -> List<Answer> {
       and listing_order(result[earlier].rule) <= listing_order(result[at].rule)
   }
 
+  rules = defined_rules(terms)
   var answers = List<Answer>()
-  for rule in defined_rules(terms).sorted_by(rule => listing_order(rule)) {
+  for done, rule in rules {
+    invariant every answer in answers { is_simplest_for(answer.rule, terms, answer.number) }
+    invariant every at in 0..done {
+      any answer in answers { answer.number == expected(rules[at], terms, terms.size) }
+    }
+
+    invariant every answer in answers, at in done..rules.size {
+      listing_order(answer.rule) <= listing_order(rules[at])
+    }
+
+    invariant every at in 0..answers.size, earlier in 0..at {
+      answers[earlier].number != answers[at].number
+        and listing_order(answers[earlier].rule) <= listing_order(answers[at].rule)
+    }
+
     number = rule.predict(terms, terms.size)
     if not answers.any(answer => answer.number == number) { answers.push(Answer { number, rule }) }
   }
@@ -48,9 +63,13 @@ pub fn answers_to(terms: [Term]) -> List<Answer> {
 fn defined_rules(terms: [Term]) -> List<Rule> {
   require can_solve(terms)
   claim every rule: Rule { result.has(rule) == is_defined_by(rule, terms) }
+  claim every at in 0..result.size, earlier in 0..at {
+    listing_order(result[earlier]) <= listing_order(result[at])
+  }
 
   candidates(terms)
     .filter(rule => defining_terms(rule) <= terms.size and agreement(rule, terms) == terms.size)
+    .sorted_by(rule => listing_order(rule))
 }
 
 // Lower comes first. Among equally simple rules, adding comes before multiplying, first move first.

@@ -64,11 +64,33 @@ pub fn Booklet.new(request: Request) -> Booklet {
     invariant puzzles.size
       == count_of(:easy, puzzles) + count_of(:medium, puzzles) + count_of(:hard, puzzles)
 
-    puzzles.append(own.filter(puzzle => puzzle.grade() == grade))
-    puzzles.append(choose_puzzles(grade, request.share(grade), edit used, edit rng))
+    invariant every other: Grade {
+      if Int(other) < done { of_grade(other, puzzles).starts_with(of_grade(other, own)) }
+    }
+
+    section = section_for(grade, own, request.share(grade), edit used, edit rng)
+    proof adding_a_section(puzzles, section, grade)
+    puzzles.append(section)
   }
 
   Booklet { request, puzzles, surprises }
+}
+
+// The next grade's puzzles go at the end, and change nothing about the other grades.
+proof fn adding_a_section(puzzles: [Puzzle], section: [Puzzle], grade: Grade) {
+  require every puzzle in puzzles { Int(puzzle.grade()) < Int(grade) }
+  require every puzzle in section { puzzle.grade() == grade }
+  claim every other: Grade {
+    count_of(other, puzzles + section)
+      == if other == grade { section.size } else { count_of(other, puzzles) }
+  }
+
+  claim every other: Grade {
+    identical(
+      of_grade(other, puzzles + section),
+      if other == grade { section } else { of_grade(other, puzzles) },
+    )
+  }
 }
 
 spec fn has_grades_asked_for(puzzles: [Puzzle], request: Request) -> Bool {
@@ -104,6 +126,8 @@ spec fn is_varied(surprises: [Surprise]) -> Bool {
 }
 
 fn Request.own_puzzles(self) -> List<Puzzle> {
+  claim every puzzle in result { puzzle.shown.size <= 9 }
+
   if @own is some(own) { own.entries.map(entry => entry.puzzle) } else { [] }
 }
 
@@ -113,6 +137,24 @@ fn Request.share(self, grade: Grade) -> Int {
   }
 
   @count / 3 + if Int(grade) < @count % 3 { 1 } else { 0 }
+}
+
+// Returns the tutor's puzzles of this grade, and then as many new ones as are wanted.
+fn section_for(
+  grade: Grade,
+  own: [Puzzle],
+  wanted: Count,
+  edit used: Used,
+  edit rng: Rng,
+) -> List<Puzzle> {
+  proved require every puzzle in own { puzzle.shown.size <= 9 }
+  claim if succeeds { result.size == count_of(grade, own) + wanted }
+  claim if succeeds {
+    all_suit(result, grade) and result.starts_with(of_grade(grade, own))
+  }
+
+  proof filter_is(own, puzzle => puzzle.grade() == grade)
+  own.filter(puzzle => puzzle.grade() == grade) + choose_puzzles(grade, wanted, edit used, edit rng)
 }
 
 // The grade's families take turns, so none comes twice before all have come once.

@@ -74,9 +74,15 @@ pub fn extrapolate(terms: [Term], at: Size, depth: Depth) -> Int {
 // Continues `start` by the rule to `size` terms. It stops early at a number that isn't a Term.
 pub fn Rule.continued(self, start: [Term], size: Size) -> List<Term> {
   require start.size >= @starting_terms()
+  claim start.size <= result.size <= max(start.size, size) and result[..start.size] == start
+  claim every at in start.size..result.size { result[at] == expected(self, result, at) }
+  claim result.size >= size or not (1 <= expected(self, result, result.size) <= 9_999)
 
   var terms = copy start
   while terms.size < size {
+    invariant start.size <= terms.size <= max(start.size, size) and terms[..start.size] == start
+    invariant every at in start.size..terms.size { terms[at] == expected(self, terms, at) }
+
     term = Term.of(@predict(terms, terms.size)) else break
     terms.push(term)
   }
@@ -109,6 +115,25 @@ pub spec fn expected(rule: Rule, terms: [Int], at: Int) -> Int {
     :sum_of_two(offset) => previous + two_back + offset
     :sum_of_three => previous + two_back + term_at(terms, at - 3)
     :weighted_sum(older, newer) => newer * previous + older * two_back
+  }
+}
+
+// What a rule puts at a position depends only on the terms before it.
+pub proof fn same_expected(rule: Rule, a: [Int], b: [Int], at: Int) {
+  require 0 <= at <= a.size and at <= b.size and every i in 0..at { a[i] == b[i] }
+  claim expected(rule, a, at) == expected(rule, b, at)
+}
+
+// A rule continues the same start in only one way.
+pub proof fn one_continuation(rule: Rule, a: [Int], b: [Int], start: Int, size: Int) {
+  require rule.starting_terms() <= start <= size and every i in 0..start { a.get(i) == b.get(i) }
+  require fits(rule, a, size) and fits(rule, b, size)
+  claim every i in 0..size { a[i] == b[i] }
+  decreases size
+
+  if size > start {
+    one_continuation(rule, a, b, start, size - 1)
+    same_expected(rule, a, b, size - 1)
   }
 }
 

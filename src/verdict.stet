@@ -1,6 +1,6 @@
 // Decides whether one of the tutor's questions is fair, and repairs it if it isn't.
-import ./answers { answers_to, gives, is_simplest_for }
-import ./catalog { Rule, Term, fits }
+import ./answers { answers_to, gives, is_defined_by, is_simplest_for }
+import ./catalog { Rule, Term, expected, fits }
 import ./drafting { longest_sequence }
 import ./puzzle { Puzzle, is_fair }
 import ./questions { Question }
@@ -26,9 +26,7 @@ pub fn verdict_on(question: Question) -> Verdict {
     question.terms.size < puzzle.shown.size <= 9
       and puzzle.shown[..question.terms.size] == question.terms
       and puzzle.shown[question.terms.size] == question.answer
-      and every size in question.terms.size..puzzle.shown.size, key: Rule {
-        not is_fair(puzzle.shown[..size], puzzle.shown[size], key)
-      }
+      and is_shortest(puzzle, question.terms.size)
   }
 
   // It follows the rule that's listed for the tutor's answer, and gives up only when it has to.
@@ -57,7 +55,40 @@ pub fn verdict_on(question: Question) -> Verdict {
 }
 
 fn repair(terms: [Term], rule: Rule) -> Puzzle? {
-  Puzzle.of(rule.continued(terms, longest_sequence), fewest_shown: terms.size)
+  proved require terms.size <= 9 and is_defined_by(rule, terms)
+  claim if result is some(puzzle) {
+    terms.size <= puzzle.shown.size <= 9 and is_shortest(puzzle, terms.size)
+  }
+
+  claim if result is some(puzzle) { continues(puzzle.shown + [puzzle.answer], terms, rule) }
+  claim if result is some(puzzle) {
+    puzzle.shown[..terms.size] == terms
+      and (puzzle.shown + [puzzle.answer])[terms.size] == expected(rule, terms, terms.size)
+  }
+
+  claim if result is none { is_dead_end(terms, rule) }
+
+  longest = rule.continued(terms, longest_sequence)
+  prove fits(rule, longest, longest.size)
+  prove every sequence: List<Term> {
+    if sequence.size <= 10 and continues(sequence, terms, rule) {
+      sequence.size <= longest.size
+        and identical(sequence[..sequence.size - 1], longest[..sequence.size - 1])
+        and sequence[sequence.size - 1] == longest[sequence.size - 1]
+    }
+  } by {
+    catalog.one_continuation(rule, sequence, longest, terms.size, min(sequence.size, longest.size))
+    if longest.size < sequence.size { catalog.same_expected(rule, sequence, longest, longest.size) }
+  }
+
+  Puzzle.of(longest, fewest_shown: terms.size)
+}
+
+// Whether no earlier stop, from `fewest` terms on, would have made a fair question.
+spec fn is_shortest(puzzle: Puzzle, fewest: Size) -> Bool {
+  every size in fewest..puzzle.shown.size, key: Rule {
+    not is_fair(puzzle.shown[..size], puzzle.shown[size], key)
+  }
 }
 
 // Whether the sequence begins with these terms, and goes on by the rule.
