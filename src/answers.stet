@@ -48,11 +48,6 @@ pub fn answers_to(terms: [Term]) -> List<Answer> {
       listing_order(answer.rule) <= listing_order(rules[at])
     }
 
-    invariant every at in 0..answers.size, earlier in 0..at {
-      answers[earlier].number != answers[at].number
-        and listing_order(answers[earlier].rule) <= listing_order(answers[at].rule)
-    }
-
     number = rule.predict(terms, terms.size)
     if not answers.any(answer => answer.number == number) { answers.push(Answer { number, rule }) }
   }

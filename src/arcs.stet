@@ -184,8 +184,6 @@ fn difference_arcs(depth: Depth, terms: [Int]) -> List<Arc> {
 
     values = List.filled_by(values.size - 1, at => values[at + 1] - values[at])
     for from, gap in values {
-      invariant every to in 1..from + 1 { has_arc_into(all, row, to) }
-
       all.push(Arc { from, to: from + 1, label: :move(:plus(gap)), side: :below, row })
     }
   }

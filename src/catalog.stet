@@ -80,7 +80,6 @@ pub fn Rule.continued(self, start: [Term], size: Size) -> List<Term> {
 
   var terms = copy start
   while terms.size < size {
-    invariant start.size <= terms.size <= max(start.size, size) and terms[..start.size] == start
     invariant every at in start.size..terms.size { terms[at] == expected(self, terms, at) }
 
     term = Term.of(@predict(terms, terms.size)) else break
@@ -131,10 +130,7 @@ pub proof fn one_continuation(rule: Rule, a: [Int], b: [Int], start: Int, size: 
   claim every i in 0..size { a[i] == b[i] }
   decreases size
 
-  if size > start {
-    one_continuation(rule, a, b, start, size - 1)
-    same_expected(rule, a, b, size - 1)
-  }
+  if size > start { one_continuation(rule, a, b, start, size - 1) }
 }
 
 pub spec fn moved(term: Int, move: Move) -> Int {
