@@ -127,6 +127,12 @@ spec fn is_varied(surprises: [Surprise]) -> Bool {
 
 fn Request.own_puzzles(self) -> List<Puzzle> {
   claim every puzzle in result { puzzle.shown.size <= 9 }
+  claim if @own is some(own) {
+    result.size == own.entries.size
+      and every at, entry in own.entries { result[at] == entry.puzzle }
+  } else {
+    result.is_empty()
+  }
 
   if @own is some(own) { own.entries.map(entry => entry.puzzle) } else { [] }
 }
