@@ -68,7 +68,7 @@ test "the bonus is one page" {
 }
 
 test "the tallest bonus pages are one page too, and read back" {
-  made = Booklet(Request { seed: each(4, 8, 649, 2030, 3850), count: 1 })
+  made = Booklet(Request { seed: each(55, 81, 649, 2030, 3850), count: 1 })
   expect pages(made, :bonus).size == 1
   check_bonus(made)
 }

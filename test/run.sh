@@ -23,3 +23,22 @@ test "$(cat pages/key-*.svg | grep -cE '>(easy|medium|hard)<')" = 4800
 test "$(cat pages/key-*.svg | grep -c 'Ruled out')" = "$(grep -c 'Ruled out' out)"
 "$PROGRAM" --seed 2 --count 1 --out pages > saved
 test "$(ls pages | tr '\n' ' ')" = "bonus-1.svg key-1.svg puzzles-1.svg "
+
+# A long file of the tutor's questions is checked, repaired and saved whole.
+awk 'BEGIN { for (step = 5; step < 1505; step++) for (a = 1; a <= 4; a++)
+  print a "," a + step "," a + 2 * step "=" a + 3 * step }' > mine.txt
+code=0
+"$PROGRAM" --check mine.txt > out || code=$?
+test $code = 1
+test "$(grep -c '^  Ask instead: .* (easy)$' out)" = 6000
+"$PROGRAM" --seed 1 --count 600 --own mine.txt --out pages > saved 2> err
+test "$(grep -c '^puzzles-' saved)" = 550
+test "$(grep -c "line [0-9]* isn't fair" err)" = 6000
+
+# Every puzzle that the program makes passes its own check.
+"$PROGRAM" --seed 1 --count 4800 > out
+sed -n 's/^ *[0-9]*\. [a-z]* *\(.*\), __$/\1/p' out > terms
+sed -n 's/^ *[0-9]*\. \([0-9][0-9]*\) .*/\1/p' out > answers
+paste -d = terms answers > made.txt
+"$PROGRAM" --check made.txt > out
+test "$(grep -c ' is fair ' out)" = 4800
