@@ -1,6 +1,6 @@
 # What Comes Next
 
-Makes number sequence puzzles that have just one answer. It builds a rule, fits every other rule in its catalog to the same opening, and shows more terms until no rival gives a different answer. The key draws each rule as labeled arcs, and names the last rival to drop out. Rivals that last a long time go on a bonus page of patterns that break, such as 1, 2, 4, 8, 16, 31.
+Makes number sequence puzzles that have just one answer. It builds a rule, fits every other rule in its catalog to the same opening, and shows more terms until no rival gives a different answer. The key draws each rule as labeled arcs, and names the last rival to drop out, of those that a pupil might try. Rivals that last a long time go on a bonus page of patterns that break, such as 1, 2, 4, 8, 16, 31. It also checks and repairs your own questions, and puts them on the sheet.
 
 ## Running it
 
@@ -9,10 +9,29 @@ Makes number sequence puzzles that have just one answer. It builds a rule, fits 
     out/what-comes-next                                # print 12 new puzzles, the key and the bonus
     out/what-comes-next --seed 7 --count 6 --grade hard
     out/what-comes-next --seed 7 --out tmp/week-1      # save A4 pages of SVG
+    out/what-comes-next --check mine.txt               # are my questions fair?
+    out/what-comes-next --own mine.txt --count 4       # a booklet of mine, and 4 more
 
 `--out` saves puzzles-1.svg, key-1.svg, bonus-1.svg and any further pages, and prints their names. It replaces a booklet that's already in that folder, and removes that one's extra pages. It leaves all other files alone, and saves nothing if one of them has a name that a page needs. Every page ends with the options that make it again.
 
 It exits with 1 if it can't find that many different puzzles (there are about 1,800 easy ones, and more of the others), 2 for a wrong option, 3 if it can't write, and 141 if what's reading its output stops early.
+
+## Your own questions
+
+Write one on each line: three to nine terms, and then your answer. Numbers run from 1 to 9999, and the first three can't all be equal. Spaces are optional, and lines that are blank or begin with `#` are skipped. A bad line, or a file that's unreadable or has no questions, exits with 2.
+
+    # Chapter 3
+    2, 4, 8 = 16
+
+`--check FILE` takes no other option. It says whether each question is fair, and lists the answers that a pupil could defend. It repairs an unfair one by continuing the rule that gives your answer, if that makes a fair puzzle within nine terms and 1 to 9999. It exits with 0 if all are fair, and otherwise 1.
+
+    Line 2: 2, 4, 8 = 16 is not fair.
+      16: Each time, multiply by 2.
+      10: Take turns: add 2, then add 4.
+      14: The differences go up by 2 each time.
+      Ask instead: 2, 4, 8, 16, 32, 64 = 128 (easy)
+
+`--own FILE` puts your questions first within their grades, and says on standard error which lines it repaired. `--count` and `--grade` then govern only the other puzzles, and the count may be 0. Made puzzles and bonus patterns that share four terms in a row with yours are replaced. It exits with 1, and prints and saves nothing, if one of yours has no repair or two of them share four terms in a row. The footer has the file's name but not its questions, so keep the file to make that booklet again.
 
 ## The catalog
 
@@ -40,14 +59,20 @@ Nothing is promised about rules outside this list, such as the primes or multipl
 
 ## What's proved
 
-For every puzzle that the program can make:
+For every puzzle that the program can make, suggest or take from your file:
 - Its terms and its answer are whole numbers from 1 to 9,999, and they follow the key's rule exactly.
 - Every rule in the catalog that fits the shown terms gives the same answer, whatever its numbers are.
 - At least two terms are shown beyond those that define the key's rule, or four where two moves take turns. Once the rule's operations are known, the defining terms leave no choice of its numbers.
 - No rule that fits comes earlier in the list than the key's, or has an easier grade.
-- It has a rival, and the one that's found for the key breaks at the term and with the number that are given for it. No rival in the catalog lasts longer, or lasts as long and comes earlier in the list. NOTES.md says what counts as a rival.
+- A rival is found for the key exactly when some rule in the catalog gets a term right beyond those that define it, and then breaks. The one that's found does so, at the term and with the number that are given for it. No other such rule lasts longer, or lasts as long and comes earlier in the list.
 
-A bonus pattern fits at least five terms, and enough to confirm it in the same way, and then gives a number that isn't the next term. It's the sequence's closest rival. The real rule comes later in the list, and has all the guarantees above.
+A bonus pattern fits at least five terms, and enough to confirm it in the same way, and then gives a number that isn't the next term. No rival lasts longer, or lasts as long and comes earlier in the list. NOTES.md says what counts as a rival. The real rule comes later in the list, and has all the guarantees above.
+
+For each of your own questions, once it's been read:
+- It's called fair exactly when it is, and is then kept as you wrote it. The check passes exactly when all of them are.
+- Every answer is listed that comes from a rule that fits your terms and needs no more to define it. Each comes once, with the simplest such rule, simplest first.
+- A repair shows your terms and then your answer, and at most nine terms in all. It follows the simplest rule that gives your answer, and no earlier stop after your terms would be fair.
+- It gets no repair only if no listed rule gives your answer, or if that rule leads to no fair puzzle within the limits.
 
 For the arcs that are worked out for the key and the bonus page:
 - Each arc's arithmetic gives the number that it points to. Where several arcs make a sum, each quotes the term that it starts from, and together they add up.
@@ -55,21 +80,22 @@ For the arcs that are worked out for the key and the bonus page:
 - Each arc starts from a number that the rule uses, and does to it just what the rule does.
 - A table of differences has every row in full, down to the constant one.
 
-A booklet that's made has as many puzzles as were asked for, easiest first, each showing five to nine terms. They're all of the grade that was asked for, or else shared evenly, with any left over going to the easier grades. It has at most four bonus patterns, each of a different kind.
+A booklet that's made has one puzzle for each of your questions, and as many more as were asked for. They run easiest first, and each shows five to nine terms. Yours begin their grades, in the file's order. The others are all of the grade that was asked for, or else shared evenly, with any left over going to the easier grades. It has at most four bonus patterns, each of a different kind.
 
 Each random draft is checked against its rivals as the program runs, by a search that's proved to miss none. It's proved that this check accepts any draft with a fair opening, and returns the shortest such opening that it's allowed to.
 
 ### Where the proofs stop
 
 - They end at numbers and rules. Turning those into sentences, labels and drawings is only tested.
-- They take the table above as given: its order, its grades and its counts of defining terms. The same goes for how many terms each rule starts from, and how many confirm it. Tests compare all of those with a separate table.
+- They take the table above as given: its order, its grades and its counts of defining terms. The same goes for how many terms each rule starts from, and how many confirm it. Tests compare all of those with a separate table. The order of equally simple rules is also taken as given, and tested by examples.
 - They don't say that enough puzzles will be found, or any bonus patterns.
 - They're about runs that finish. Overflow and indexes are checked at run time, so a mistake there would stop the program, and not print a wrong number.
 
 ## What's only tested
 
 - **The words.** A reader that knows only the sentences (src/reader.tests) follows each kind of rule on generated terms. It also follows every sentence of generated booklets, printed and saved, and has to reach the terms, the answer, the grade, the rival's wrong number and the bonus pattern's break.
-- **The pages.** The SVG is read back (src/svg.tests), and its numbers, badges, words and footers are compared with the booklet. Tiles have to keep apart and inside the margins. The width of text isn't measured, and no test renders a page.
-- **The drawn arcs.** Each is traced by its coordinates to its tiles and its label, and worked out from the label's text (src/tracing.tests), in the key and on the bonus page.
-- **The choice of puzzles:** that the kinds take turns, that no two sequences share four terms in a row, that the bonus page is full and depends only on the seed, and that the same options make the same booklet. Which bonus patterns are preferred is checked for just one seed.
-- **The command and saving:** options, exit codes, each file's name and contents, that other files are left alone, and that no old page stays. A sample of simulated kills, power cuts and disk failures has to mix no booklets, and running again has to mend it. Two runs at once have to take turns. test/run.sh saves 4,800 puzzles with the built program.
+- **The pages.** The SVG is read back (src/svg.tests), and its numbers, badges, words and footers are compared with the booklet. Tiles have to keep apart and inside the margins. The bonus has to be one page, for 45 seeds that include the tallest found. The width of text isn't measured, and no test renders a page.
+- **The drawn arcs.** Each is traced by its coordinates to its tiles and its label, and worked out from the label's text (src/tracing.tests), in the key and on the bonus page. A sum of three is drawn as a band under its terms with one arc to the sum, and none of those may cross.
+- **Your file and its report:** reading the lines, the report's words, finding two questions that share four terms in a row, and that `--own` refuses a file only for the reasons above.
+- **The choice of puzzles:** that the kinds take turns, that no two sequences share four terms in a row, that the bonus page is full and depends only on the seed, apart from patterns that give way to yours, and that the same options make the same booklet. Four booklets are pinned, so that they stay as they were first made. Which bonus patterns are preferred is checked for just one seed.
+- **The command and saving:** options, exit codes, each file's name and contents, that other files are left alone, and that no old page stays. A sample of simulated kills, power cuts and disk failures has to mix no booklets, and running again has to mend it. Two runs at once have to take turns. test/run.sh saves 4,800 puzzles with the built program, and checks and saves a file of 6,000 questions.
