@@ -1,11 +1,11 @@
 # Notes
 
 ## Open questions
-- **Should the printed text have lines for a name and date too?** It's taken that only the saved sheet does, since the ticket's cases give the whole text without them.
+- **With `--two`, is one blank right for a puzzle whose second number has two answers?** After 5, 8, 13, 21, 34, every rule that fits gives 55. But then adding the last two terms gives 89, and constant fourth differences give 88. The ticket asks for a second blank there, which would break rule 1, so such a puzzle keeps its single blank. Showing another term would also mend it, but the ticket keeps the shown terms as they are.
 
 ## Rules that must always hold
-1. No question has two answers: every rule in the catalog that fits the shown terms gives the answer in the key.
-2. Every term is an exact whole number, and the key's rule really produces the shown terms and the answer.
+1. No question has two answers: every rule in the catalog that fits the shown terms gives the answer in the key, and both answers where there are two blanks.
+2. Every term is an exact whole number, and the key's rule really produces the shown terms and each answer.
 3. Nobody has to guess a rule: at least two shown terms confirm it, beyond those that define it.
 4. No puzzle is graded harder than the simplest rule that fits it, and that's the rule the key explains.
 5. A pattern on the bonus page really holds for as long as the page says, and really breaks there.
@@ -15,18 +15,21 @@
 9. A tutor's own question is called fair exactly when it is, and every puzzle of theirs that's suggested or printed has all of a made puzzle's guarantees.
 10. A repair only adds terms: it begins with the tutor's terms and then their answer, and adds no more than it needs.
 11. Without `--own`, the same options always make the same puzzles, answers and bonus patterns, so the footer of a sheet that's already printed still gives its key.
+12. Every puzzle has as many blanks on the sheet as it has answers in the key, and a second answer is what the key's rule gives after the first.
+13. `--two` changes no puzzle, shown term, order, grade or bonus pattern, and nothing of it shows in a booklet that's made without it.
 
 ## Other rules that a user would notice
 - The catalog is README.md's list, and the "simplest" rule is the one that comes first in it. Its rules aren't applied to the differences, so 1, 2, 3, 6, 11, 20 has only the answer 37.
 - A puzzle shows five to nine terms. Five is the least, since endless rules of fourth differences fit any four.
 - No puzzle begins with three equal terms.
+- With `--two`, a puzzle keeps its single blank, with no message, if it shows nine terms, if the second number would be outside 1 to 9999, or if a rule that fits the shown terms gives another second number. The instruction and the printed key's wider column are the same for every puzzle, even if none has two blanks.
 - Without `--grade`, the made puzzles are shared evenly among the grades, easiest first, and any left over go to the easier grades.
 - Within a grade the kinds of rule take turns, and a rule that hasn't been used is preferred. Only made puzzles count for that.
-- No two sequences in a booklet share four terms in a row. A puzzle's answer counts as a term, and a bonus pattern's wrong guess doesn't. Shorter overlaps are allowed, even if they hint at an answer.
+- No two sequences in a booklet share four terms in a row. A puzzle's first answer counts as a term. Its second doesn't, and nor does a bonus pattern's wrong guess. Shorter overlaps are allowed, even if they hint at an answer.
 - The bonus page has up to four patterns, each of a different kind. It prefers terms up to 200, and then the patterns that were confirmed most often. It depends only on the seed, and comes from drafts of its own and not from the sheet's puzzles. A pattern that shares four terms with one of the tutor's puzzles is dropped, the others stay, and its replacement goes last.
 - A rival is a rule that fits the terms that would define it, gets at least one term right beyond those that it starts from, and then disagrees with a shown term.
 - The key names only a rival that got a term right beyond those that define it: the one that lasted longest, or the simplest of those. If there's none, it has no "Ruled out" line. A rival's prediction may be zero or negative.
-- Every page of the saved sheet has lines for a name and date. The saved bonus page draws arcs for both the pattern and the real rule, in smaller type than the key so that it stays one page. It would run on to a second before it shrank any further.
+- Every page of the saved sheet has lines for a name and date, and the printed text has none. The saved bonus page draws arcs for both the pattern and the real rule, in smaller type than the key so that it stays one page. It would run on to a second before it shrank any further.
 - `--check` lists each answer once, with the simplest rule that gives it, from the rules that fit the terms and need no more than those to define them. Among equally simple rules, adding comes before multiplying, first move first.
 - A repair follows the rule that's listed for the tutor's answer, even if another rule would be fair sooner.
 - In a file of questions, a comment may be indented and in any encoding, and a byte-order mark is skipped. A number is just digits, with no sign. Only the first bad line is named.
