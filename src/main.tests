@@ -1,5 +1,7 @@
 // These tests run the real main on a simulated machine.
+import codec
 import file_details
+import sha256
 import server/scenarios {
   CommandResult, check_concurrent, main_host, power_loss, read_file, remove_file, run_command,
   start_command, write_file,
@@ -626,4 +628,23 @@ test "a file's name can't break the footer, or pass for another page's number" {
   page = pictures.pages(Booklet(Request { seed: 1, count: 0, own }), :puzzles)[0]
   expect page.contains(" --own Q&amp;A\u{fffd}&lt;b&gt;Page 2 of 2<")
   expect pictures.is_page(page, 1) and not pictures.is_page(page, 2)
+}
+
+fn fingerprint(contents: Str) -> Text { codec.hex(sha256.sha256(contents)[..8]) }
+
+// These were taken from the program as it was before --two.
+test "without --two, every byte that's printed or saved is as it was" with scenarios {
+  with_tool(() => {
+    write_file("week-1.txt", week_1)
+    (options, text, pages) = each(
+      ("--seed 1 --count 12", "c8116e713a1317b6", "2a65eae3062c1527"),
+      ("--seed 7 --count 60", "79247775f9918c35", "50d72873bd0a0d99"),
+      ("--seed 7 --count 9 --grade easy --own week-1.txt", "b8836af328d19644", "74feac315335ea5c"),
+    )
+    expect fingerprint(run_command(options).stdout) == text
+
+    names = run_command("{options} --out week").stdout
+    saved = names.lines().map(name => read_file("week/{name}") else panic("{name} is missing"))
+    expect fingerprint(saved.join("")) == pages
+  })
 }
