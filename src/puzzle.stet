@@ -1,5 +1,6 @@
 // A puzzle with just one answer. Only this module can make one.
 import ./catalog { Rule, Term, expected, fits }
+import ./drafting { longest_sequence }
 import ./fitting { agreement, can_fit, candidates, opening_size }
 import ./grading { Grade, defining_terms, family, has_same_form, is_confirmed, rank }
 
@@ -55,6 +56,37 @@ pub fn Puzzle.terms(self) -> List<Term> {
   @shown + [@answer]
 }
 
+// Returns the number for each of the puzzle's blanks. The sheet and the key both go by this.
+pub fn Puzzle.answers(self, wants_two: Bool) -> List<Term> {
+  claim result.size == if wants_two and can_ask_for_two(self) { 2 } else { 1 }
+  claim result[0] == @answer and fits(@rule, @shown + result, @shown.size + result.size)
+
+  if wants_two and @second_answer() is some(second) { [@answer, second] } else { [@answer] }
+}
+
+// Whether there's room for a second blank, and just one number that could go in it.
+spec fn can_ask_for_two(puzzle: Puzzle) -> Bool {
+  terms = puzzle.shown + [puzzle.answer]
+  second = expected(puzzle.rule, terms, terms.size)
+  puzzle.shown.size < 9 and 1 <= second <= 9_999 and every other: Rule {
+    if fits(other, puzzle.shown, puzzle.shown.size) { expected(other, terms, terms.size) == second }
+  }
+}
+
+// The shown terms only settle the first answer. A rival may agree on that, and then go its own way.
+fn Puzzle.second_answer(self) -> Term? {
+  claim (result is not none) == can_ask_for_two(self)
+  claim if result is some(second) {
+    second == expected(@rule, @shown + [@answer], @shown.size + 1)
+  }
+
+  terms = @terms()
+  if terms.size >= longest_sequence { return none }
+  second = try Term.of(@rule.predict(terms, terms.size))
+  if fitting_rules(@shown).any(rule => rule.predict(terms, terms.size) != second) { return none }
+  second
+}
+
 // Returns the rule for the key, or none if these terms aren't a fair question with this answer.
 fn fair_rule(shown: [Term], answer: Term) -> Rule? {
   claim if result is some(rule) { is_fair(shown, answer, rule) }
@@ -95,6 +127,16 @@ pub proof fn no_pupil_is_wronged(puzzle: Puzzle, theirs: Rule) {
   claim if puzzle.rule is :alternate(_, _) | :strands(_, _) {
     puzzle.shown.size >= defining_terms(puzzle.rule) + 4
   }
+}
+
+// A pupil who finds any rule that fits, and keeps to it, fills in every blank as the key does.
+pub proof fn no_blank_has_two_answers(puzzle: Puzzle, wants_two: Bool, theirs: Rule) {
+  require fits(theirs, puzzle.shown, puzzle.shown.size)
+  claim fits(
+    theirs,
+    puzzle.shown + puzzle.answers(wants_two),
+    puzzle.shown.size + puzzle.answers(wants_two).size,
+  )
 }
 
 // The spare terms only confirm the key's rule, since those before them leave no choice of its
