@@ -23,8 +23,14 @@ const small_term = 200
 pub type Count = Int where it >= 0
 
 // The count and grade are those of the puzzles to make, besides the tutor's own. With no grade,
-// they're shared evenly among the grades.
-pub data Request { seed: Int, count: Count, grade: Grade? = none, own: Own? = none }
+// they're shared evenly among the grades. Wanting two numbers changes only how puzzles are asked.
+pub data Request {
+  seed: Int,
+  count: Count,
+  grade: Grade? = none,
+  own: Own? = none,
+  wants_two: Bool = false,
+}
 
 pub data Booklet { request: Request, puzzles: List<Puzzle>, surprises: List<Surprise> }
 

@@ -88,6 +88,22 @@ test "the bonus page depends only on the seed" (seed: Int, count: SmallCount, gr
     == Booklet(Request { seed, count: 1 }).surprises
 }
 
+test "asking for two numbers changes no puzzle or bonus pattern" (
+  seed: Int,
+  count: SmallCount,
+  grade: Grade?,
+) {
+  own: Own? = if each(false, true) {
+    own_in("1, 3, 7, 15 = 31\n5, 8, 13, 21, 34 = 55")
+  } else {
+    none
+  }
+
+  request = Request { seed, count, grade, own }
+  two = Booklet(Request { ..request, wants_two: true })
+  expect Booklet { ..two, request } == Booklet(request)
+}
+
 fn own_of(puzzles: [Puzzle]) -> Own {
   Own("mine.txt", puzzles.map(found => Question {
     line: 1,

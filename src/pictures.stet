@@ -21,7 +21,7 @@ pub fn pages(booklet: Booklet, part: Part) -> List<Text> {
       for at, puzzle in booklet.puzzles { blocks.push(question(at + 1, puzzle)) }
       heading = Heading {
         title: wording.title,
-        subtitle: wording.instructions,
+        subtitle: wording.instructions(booklet.request.wants_two),
         footer,
         blanks: ["Name", "Date"],
       }

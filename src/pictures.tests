@@ -154,7 +154,8 @@ fn check_arcs(block: [Element], tiles: [Plate], rule: Rule) {
 }
 
 fn check_sheet(made: Booklet) {
-  blocks = read_blocks(made, :puzzles, ["Name", "What Comes Next", wording.instructions, "Date"])
+  instructions = wording.instructions(made.request.wants_two)
+  blocks = read_blocks(made, :puzzles, ["Name", "What Comes Next", instructions, "Date"])
   expect blocks.size == made.puzzles.size
   for at, puzzle in made.puzzles {
     // This is all the text that there is, so nothing gives the answer or the rule away.
@@ -181,7 +182,7 @@ fn check_key(made: Booklet) {
     [rule, grade, ..] = words else panic("expected a rule and a grade")
     expect rule == wording.describe(puzzle.rule)
     expect words.size <= 3 and words.get(2) == wording.describe_rival(puzzle)
-    reader.check_solution(grade, puzzle.shown, puzzle.answer, rule)
+    reader.check_solution(grade, puzzle.shown, [puzzle.answer], rule)
     if words.get(2) is some(rival_line) { reader.check_rival(puzzle.shown, rival_line) }
     check_arcs(blocks[at], tiles, puzzle.rule)
   }

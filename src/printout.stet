@@ -5,9 +5,10 @@ import ./surprise { Surprise }
 import ./wording { describe, list_terms }
 
 pub fn text(booklet: Booklet) -> Text {
+  wants_two = booklet.request.wants_two
   sections = [
-    "{wording.title.upper_ascii()}\n{wording.instructions}\n\n{questions(booklet.puzzles)}",
-    "KEY\n\n{key(booklet.puzzles)}",
+    "{wording.title.upper_ascii()}\n{wording.instructions(wants_two)}\n\n{questions(booklet.puzzles, wants_two)}",
+    "KEY\n\n{key(booklet.puzzles, wants_two)}",
     "BONUS: {wording.bonus_title.upper_ascii()}\n{wording.bonus_introduction}\n\n{bonus(booklet.surprises)}",
     "Made with {wording.options(booklet.request)}\n",
   ]
@@ -15,20 +16,26 @@ pub fn text(booklet: Booklet) -> Text {
   sections.join("\n")
 }
 
-fn questions(puzzles: [Puzzle]) -> Text {
+fn questions(puzzles: [Puzzle], wants_two: Bool) -> Text {
   var out = ""
   for at, puzzle in puzzles {
-    out.add("{label(at)}{puzzle.grade().name.pad_end(8)}{list_terms(puzzle.shown)}, __\n")
+    blanks = ", __".repeat(puzzle.answers(wants_two).size)
+    out.add("{label(at)}{puzzle.grade().name.pad_end(8)}{list_terms(puzzle.shown)}{blanks}\n")
   }
 
   out
 }
 
-fn key(puzzles: [Puzzle]) -> Text {
+fn key(puzzles: [Puzzle], wants_two: Bool) -> Text {
+  column = if wants_two { 12 } else { 6 }
   var out = ""
   for at, puzzle in puzzles {
-    out.add("{label(at)}{"{puzzle.answer}".pad_end(6)}{describe(puzzle.rule)}\n")
-    if wording.describe_rival(puzzle) is some(line) { out.add("           {line}\n") }
+    lead = "{label(at)}{list_terms(puzzle.answers(wants_two)).pad_end(column)}"
+    out.add("{lead}{describe(puzzle.rule)}\n")
+
+    // Labels are wider from puzzle 1000 on, which a key of single answers has never allowed for.
+    indent = if wants_two { lead.size } else { 11 }
+    if wording.describe_rival(puzzle) is some(line) { out.add("{" ".repeat(indent)}{line}\n") }
   }
 
   out

@@ -7,11 +7,11 @@ import ./rivals
 
 type SmallCount = Int where 1 <= it <= 40
 
-// Returns a line's number, the word in its first column, and the rest.
+// Returns a line's number, what's in its first column, and the rest.
 fn columns(line: Str) -> (Int?, Str, Str) {
   (number, some(rest)) = line.trim().cut_text(". ") else panic("this isn't numbered: {line}")
-  (word, some(last)) = rest.cut(' ') else panic("this has one column: {line}")
-  (number.to_int(), word, last.trim())
+  (first, some(last)) = rest.cut_text("  ") else panic("this has one column: {line}")
+  (number.to_int(), first, last.trim())
 }
 
 fn read_terms(list: Str) -> List<Int> {
@@ -32,18 +32,26 @@ fn check_text(made: Booklet) {
   expect sheet.size == made.puzzles.size
   for at, puzzle in made.puzzles {
     (number, grade, question) = columns(sheet[at])
-    (key_number, answer, rule) = columns(key_lines.pop() else panic("the key ends early"))
+    key_line = key_lines.pop() else panic("the key ends early")
+    (key_number, listed, rule) = columns(key_line)
     expect number == at + 1 and key_number == at + 1
 
-    shown = read_terms(question.strip_suffix(", __") else panic("there's no blank"))
-    expect shown == puzzle.shown and answer.to_int() == puzzle.answer
+    // There's a blank for each number in the key, and no other.
+    numbers = read_terms(listed)
+    blanks = ", __".repeat(numbers.size)
+    shown = read_terms(question.strip_suffix(blanks) else panic("a blank is missing"))
+    expect shown == puzzle.shown and numbers[0] == puzzle.answer
+    expect numbers == puzzle.answers(made.request.wants_two)
     expect rule == describe(puzzle.rule)
-    reader.check_solution(grade, shown, puzzle.answer, rule)
+    reader.check_solution(grade, shown, numbers, rule)
 
     if rivals.tempting_rival(puzzle.shown) is some(rival) {
       rival_line = key_lines.pop() else panic("the key ends early")
       expect rival_line.contains("“{describe(rival.rule)}”")
       reader.check_rival(shown, rival_line.trim())
+      if made.request.wants_two {
+        expect rival_line.find_bytes("Ruled out") == key_line.find_bytes(rule)
+      }
     }
   }
 
@@ -64,11 +72,11 @@ test "a reader who follows the printed words gets the printed numbers" (
   count: SmallCount,
   grade: Grade?,
 ) {
-  check_text(Booklet(Request { seed, count, grade }))
+  check_text(Booklet(Request { seed, count, grade, wants_two: each(false, true) }))
 }
 
 test "a booklet of over a thousand puzzles reads as well" {
-  check_text(Booklet(Request { seed: 1, count: 1_200 }))
+  check_text(Booklet(Request { seed: 1, count: 1_200, wants_two: each(false, true) }))
 }
 
 // The key's choice of rival may change, so those lines are left out.

@@ -131,10 +131,10 @@ fn has_confirmed(size: Size, sentence: Str) -> Bool {
 }
 
 // Marks one puzzle from what the sheet and the key say of it.
-pub fn check_solution(grade: Str, shown: [Int], answer: Int, rule: Str) {
-  expect 5 <= shown.size <= 9
+pub fn check_solution(grade: Str, shown: [Int], answers: [Int], rule: Str) {
+  expect 5 <= shown.size <= 9 and 1 <= answers.size <= 2
   expect terms_explained(rule, shown) == shown.size
-  expect next_term(rule, shown) == answer
+  for at, answer in answers { expect next_term(rule, shown + answers[..at]) == answer }
   expect has_confirmed(shown.size, rule)
   expect grade == kind_of(rule).grade
 }

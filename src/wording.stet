@@ -7,13 +7,17 @@ import ./rivals
 import ./surprise { Surprise }
 
 pub const title = "What Comes Next"
-pub const instructions = "Write the next number, and the rule that you used."
 
 pub const key_introduction =
   "Every rule in the catalog that fits the shown terms gives the same answer."
 
 pub const bonus_title = "Patterns That Break"
 pub const bonus_introduction = "Each of these keeps to a simple rule for long enough to fool you."
+
+pub table instructions(wants_two: Bool) -> Str {
+  false => "Write the next number, and the rule that you used."
+  true  => "Fill in the blanks, and write the rule that you used."
+}
 
 pub fn describe(rule: Rule) -> Text {
   match rule {
@@ -60,13 +64,14 @@ pub fn equation(terms: [Term], answer: Term) -> Text { "{list_terms(terms)} = {a
 // Returns the options that make this booklet again.
 pub fn options(request: Request) -> Text {
   grade = if request.grade is some(only) { " --grade {only.name}" } else { "" }
+  two = if request.wants_two { " --two" } else { "" }
   own = if request.own is some(found) {
     " --own {printf.replace_control_chars(found.file_name)}"
   } else {
     ""
   }
 
-  "--seed {request.seed} --count {request.count}{grade}{own}"
+  "--seed {request.seed} --count {request.count}{grade}{two}{own}"
 }
 
 fn describe_move(move: Move) -> Text {
