@@ -15,13 +15,14 @@ const sheet_pitch = 64
 
 pub fn pages(booklet: Booklet, part: Part) -> List<Text> {
   footer = "Made with {wording.options(booklet.request)}"
+  wants_two = booklet.request.wants_two
   var blocks = List<Block>()
   match part {
     :puzzles => {
-      for at, puzzle in booklet.puzzles { blocks.push(question(at + 1, puzzle)) }
+      for at, puzzle in booklet.puzzles { blocks.push(question(at + 1, puzzle, wants_two)) }
       heading = Heading {
         title: wording.title,
-        subtitle: wording.instructions(booklet.request.wants_two),
+        subtitle: wording.instructions(wants_two),
         footer,
         blanks: ["Name", "Date"],
       }
@@ -29,7 +30,7 @@ pub fn pages(booklet: Booklet, part: Part) -> List<Text> {
       paper.pages(heading, blocks)
     }
     :key => {
-      for at, puzzle in booklet.puzzles { blocks.push(solution(at + 1, puzzle)) }
+      for at, puzzle in booklet.puzzles { blocks.push(solution(at + 1, puzzle, wants_two)) }
       paper.pages(
         Heading { title: "{wording.title}: Key", subtitle: wording.key_introduction, footer },
         blocks,
@@ -51,14 +52,17 @@ pub fn is_page(contents: [u8], number: Int) -> Bool {
   contents.contains(">Made with --seed ") and contents.contains(">Page {number} of ")
 }
 
-fn question(number: Int, puzzle: Puzzle) -> Block {
+fn question(number: Int, puzzle: Puzzle, wants_two: Bool) -> Block {
   first = paper.first_tile
   var tiles = List<Html>()
   for at, term in puzzle.shown {
     tiles.push(paper.tile(first + at * sheet_pitch, 6, "{term}", :given))
   }
 
-  tiles.push(paper.tile(first + puzzle.shown.size * sheet_pitch, 6, "", :blank))
+  for blank in 0..puzzle.answers(wants_two).size {
+    tiles.push(paper.tile(first + (puzzle.shown.size + blank) * sheet_pitch, 6, "", :blank))
+  }
+
   Block {
     height: 78,
     drawing: """
@@ -69,13 +73,14 @@ fn question(number: Int, puzzle: Puzzle) -> Block {
   }
 }
 
-fn solution(number: Int, puzzle: Puzzle) -> Block {
+fn solution(number: Int, puzzle: Puzzle, wants_two: Bool) -> Block {
+  answers = puzzle.answers(wants_two)
   var cells = puzzle.shown.map(term => Cell { number: term, style: :given })
-  cells.push(Cell { number: puzzle.answer, style: :answer })
+  for answer in answers { cells.push(Cell { number: answer, style: :answer }) }
   var blocks: List<Block> = [
     Block { height: 0, drawing: paper.badge(number, puzzle.grade(), 0) },
     paper.sentence(wording.describe(puzzle.rule)),
-    diagram(cells, arcs(puzzle.rule, puzzle.terms())),
+    diagram(cells, arcs(puzzle.rule, puzzle.shown + answers)),
   ]
 
   if wording.describe_rival(puzzle) is some(line) { blocks.push(paper.small_print(line)) }

@@ -31,8 +31,9 @@ test "the sheet shows each puzzle's terms, and a blank for its answer" {
 }
 
 test "twelve puzzles fit on a sheet" {
-  expect pages(Booklet(Request { seed: 5, count: 12 }), :puzzles).size == 1
-  expect pages(Booklet(Request { seed: 5, count: 13 }), :puzzles).size == 2
+  wants_two = each(false, true)
+  expect pages(Booklet(Request { seed: 5, count: 12, wants_two }), :puzzles).size == 1
+  expect pages(Booklet(Request { seed: 5, count: 13, wants_two }), :puzzles).size == 2
 }
 
 test "each page of the sheet has a line to write on beside Name and Date" {
@@ -160,8 +161,10 @@ fn check_sheet(made: Booklet) {
   for at, puzzle in made.puzzles {
     // This is all the text that there is, so nothing gives the answer or the rule away.
     plates = svg.plates(blocks[at])
+    blanks: List<Text> = List.filled(puzzle.answers(made.request.wants_two).size, "")
     expect plates.map(plate => plate.text)
-      == ["{at + 1}"] + puzzle.shown.map(term => "{term}") + [""]
+      == ["{at + 1}"] + puzzle.shown.map(term => "{term}") + blanks
+    expect plates.all(plate => (plate.fill == paper.Tile.blank.fill) == plate.text.is_empty())
     expect svg.words(blocks[at], plates) == [puzzle.grade().name, "Rule"]
     expect not blocks[at].any(part => part.tag == "path" or part.is_arc_label())
     expect not plates.any(plate => plate.is_struck_out)
@@ -175,14 +178,17 @@ fn check_key(made: Booklet) {
     plates = svg.plates(blocks[at])
     tiles = plates[1..]
     expect plates[0].text == "{at + 1}"
-    expect numbers_on(tiles) == puzzle.shown + [puzzle.answer]
-    expect highlighted(tiles) == [puzzle.shown.size] and not tiles.any(tile => tile.is_struck_out)
+    expect numbers_on(tiles) == puzzle.shown + puzzle.answers(made.request.wants_two)
+    numbers = numbers_on(tiles[puzzle.shown.size..])
+    expect numbers[0] == puzzle.answer
+    expect highlighted(tiles) == List.filled_by(numbers.size, later => puzzle.shown.size + later)
+    expect not tiles.any(tile => tile.is_struck_out)
 
     words = svg.words(blocks[at], plates)
     [rule, grade, ..] = words else panic("expected a rule and a grade")
     expect rule == wording.describe(puzzle.rule)
     expect words.size <= 3 and words.get(2) == wording.describe_rival(puzzle)
-    reader.check_solution(grade, puzzle.shown, [puzzle.answer], rule)
+    reader.check_solution(grade, puzzle.shown, numbers, rule)
     if words.get(2) is some(rival_line) { reader.check_rival(puzzle.shown, rival_line) }
     check_arcs(blocks[at], tiles, puzzle.rule)
   }
@@ -219,13 +225,13 @@ test "the sheet and the key read back as the puzzles that were made" (
   count: SmallCount,
   grade: Grade?,
 ) {
-  made = Booklet(Request { seed, count, grade })
+  made = Booklet(Request { seed, count, grade, wants_two: each(false, true) })
   check_sheet(made)
   check_key(made)
 }
 
 test "a long booklet, with every kind of rule, reads back across its pages" {
-  made = Booklet(Request { seed: 2, count: 300 })
+  made = Booklet(Request { seed: 2, count: 300, wants_two: each(false, true) })
   expect Set.of(made.puzzles.map(puzzle => grading.family(puzzle.rule))).size == 15
   check_sheet(made)
   check_key(made)
@@ -273,6 +279,30 @@ test "the tutor's puzzles read back like any others" {
   check_bonus(made)
 }
 
+test "the sheet has a second blank, and the key a second answer, only where there's just one" {
+  mine = """
+    3, 7, 11, 15, 19 = 23
+    3, 6, 9, 12, 15, 18, 21, 24, 27 = 30
+    66, 55, 44, 33, 22 = 11
+    5, 8, 13, 21, 34 = 55
+    5000, 5001, 4999, 5003, 4995, 5011, 4979, 5043 = 4915
+    1, 1, 2, 4, 7, 13, 24, 44 = 81
+    """
+  own = Own("mine.txt", questions.parse(mine))
+  made = Booklet(Request { seed: 1, count: 0, own, wants_two: true })
+  check_sheet(made)
+  check_key(made)
+  check_bonus(made)
+
+  sheet = svg.read_page(pages(made, :puzzles)[0]).blocks.map(block => svg.plates(block))
+  expect sheet.map(tiles => tiles.count(tile => tile.text.is_empty())) == [2, 1, 1, 1, 2, 2]
+
+  key = pages(made, :key).flat_map(source => svg.read_page(source).blocks)
+  marked = key.map(block => svg.plates(block).filter(tile => tile.fill == paper.Tile.answer.fill))
+  expect marked.map(tiles => numbers_on(tiles))
+    == [[23, 27], [30], [11], [55], [4915, 5171], [81, 149]]
+}
+
 test "long labels and a long file's name are set smaller, and other text isn't" {
   usual = pages(unusual_booklet("mine.txt"), :key)
   expect texts(usual, "font-size='10' font-weight") == List.filled(9, "×−2 +15001")
@@ -294,6 +324,9 @@ test "whichever listed answer the tutor gives, its repair is drawn right" (
   for listed in answers.answers_to(terms) {
     answer = Term.of(listed.number) else continue
     :repaired(puzzle) = verdict.verdict_on(Question { line: 1, terms, answer }) else continue
-    check_key(Booklet { request: Request { seed: 1, count: 1 }, puzzles: [puzzle], surprises: [] })
+    for wants_two in [false, true] {
+      request = Request { seed: 1, count: 1, wants_two }
+      check_key(Booklet { request, puzzles: [puzzle], surprises: [] })
+    }
   }
 }
