@@ -1,4 +1,4 @@
-// what-comes-next [--seed N] [--count N] [--grade GRADE] [--out FOLDER] [--own FILE]
+// what-comes-next [--seed N] [--count N] [--grade GRADE] [--two] [--out FOLDER] [--own FILE]
 // what-comes-next --check FILE
 import cli
 import io
@@ -17,14 +17,19 @@ data Options {
   seed: Int?,        // the same seed makes the same puzzles again
   count: Count?,     // how many puzzles to make besides your own, if not 12
   grade: Grade?,     // make just one grade, and not some of each
+  two: Bool,         // ask for the next two numbers, wherever that's fair
   out: cli.File?,    // save pages of SVG in this folder, and don't print the text
   own: cli.File?,    // add the questions in this file, written one to a line as 2, 4, 8 = 16
   check: cli.File?,  // say whether the questions in this file are fair, and make no booklet
 }
   where count != 0 or own is not none, "--count must be at least 1, unless there's --own",
     check is none
-      or (seed is none and count is none and grade is none and out is none and own is none),
-    "--check takes no other option"
+      or (seed is none
+        and count is none
+        and grade is none
+        and not two
+        and out is none
+        and own is none), "--check takes no other option"
 
 Options is cli.Cli {
   count as "-n --count", grade as "--grade", out as "-o --out FOLDER"
@@ -149,7 +154,7 @@ fn make_booklet(options: Options) {
     none
   }
 
-  made = Booklet(Request { seed, count, grade: options.grade, own })
+  made = Booklet(Request { seed, count, grade: options.grade, own, wants_two: options.two })
   if own is some(found) { log_repairs(found) }
   deliver(made, options.out)
 }
