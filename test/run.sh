@@ -42,3 +42,19 @@ sed -n 's/^ *[0-9]*\. \([0-9][0-9]*\) .*/\1/p' out > answers
 paste -d = terms answers > made.txt
 "$PROGRAM" --check made.txt > out
 test "$(grep -c ' is fair ' out)" = 4800
+
+# With --two, the same puzzles have as many blanks as answers, printed and saved.
+"$PROGRAM" --seed 1 --count 4800 --two > out
+sed -n 's/^ *[0-9]*\. [a-z]* *\([0-9, ]*\)\(, __\)\{1,2\}$/\1/p' out | cmp - terms
+pairs=$(grep -c ', __, __$' out)
+test "$(grep -cE '^ *[0-9]+\. [0-9]+, [0-9]+  ' out)" = "$pairs"
+"$PROGRAM" --seed 1 --count 4800 --two --out pages > saved
+test "$(grep -c '^puzzles-' saved)" = 400
+test "$(cat pages/puzzles-*.svg | grep -c "stroke-dasharray='4 3'")" = $((4800 + pairs))
+test "$(cat pages/key-*.svg | grep -c "fill='#fff1b8'")" = $((4800 + pairs))
+
+# Each second blank is a fair question too, for a pupil who has filled in the first.
+sed -n 's/^ *[0-9]*\. \([0-9][0-9]*\(, [0-9]*\)*\)  .*/\1/p' out > answers
+paste -d = terms answers | sed -n 's/=\([0-9]*\), /, \1 = /p' > made.txt
+"$PROGRAM" --check made.txt > out
+test "$(grep -c ' is fair ' out)" = "$pairs"
