@@ -137,6 +137,18 @@ pub proof fn no_blank_has_two_answers(puzzle: Puzzle, wants_two: Bool, theirs: R
     puzzle.shown + puzzle.answers(wants_two),
     puzzle.shown.size + puzzle.answers(wants_two).size,
   )
+
+  size = puzzle.shown.size
+  terms = puzzle.shown + [puzzle.answer]
+  filled = puzzle.shown + puzzle.answers(wants_two)
+  prove every at in theirs.starting_terms()..size + 1 {
+    filled[at] == expected(theirs, filled, at)
+  } by {
+    catalog.same_expected(theirs, puzzle.shown, filled, at)
+  }
+
+  catalog.same_expected(theirs, terms, filled, size + 1)
+  catalog.same_expected(puzzle.rule, terms, filled, size + 1)
 }
 
 // The spare terms only confirm the key's rule, since those before them leave no choice of its
