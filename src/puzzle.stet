@@ -148,7 +148,6 @@ pub proof fn no_blank_has_two_answers(puzzle: Puzzle, wants_two: Bool, theirs: R
   }
 
   catalog.same_expected(theirs, terms, filled, size + 1)
-  catalog.same_expected(puzzle.rule, terms, filled, size + 1)
 }
 
 // The spare terms only confirm the key's rule, since those before them leave no choice of its
