@@ -9,12 +9,20 @@ Makes number sequence puzzles that have just one answer. It builds a rule, fits 
     out/what-comes-next                                # print 12 new puzzles, the key and the bonus
     out/what-comes-next --seed 7 --count 6 --grade hard
     out/what-comes-next --seed 7 --out tmp/week-1      # save A4 pages of SVG
+    out/what-comes-next --seed 7 --two                 # ask for the next two numbers
     out/what-comes-next --check mine.txt               # are my questions fair?
     out/what-comes-next --own mine.txt --count 4       # a booklet of mine, and 4 more
 
 `--out` saves puzzles-1.svg, key-1.svg, bonus-1.svg and any further pages, and prints their names. It replaces a booklet that's already in that folder, and removes that one's extra pages. It leaves all other files alone, and saves nothing if one of them has a name that a page needs. Every page ends with the options that make it again.
 
 It exits with 1 if it can't find that many different puzzles (there are about 1,800 easy ones, and more of the others), 2 for a wrong option, 3 if it can't write, and 141 if what's reading its output stops early.
+
+## The next two numbers
+
+`--two` makes the same puzzles and bonus page, and gives each puzzle a second blank, whether it's made or yours. The key has both numbers. A puzzle keeps its single blank, with no message, if:
+- it already shows nine terms,
+- the second number would be outside 1 to 9999, or
+- the second number would have two answers. After 5, 8, 13, 21, 34, every rule that fits gives 55, but then one gives 89 and another 88. That happens to about one made puzzle in 600.
 
 ## Your own questions
 
@@ -66,6 +74,11 @@ For every puzzle that the program can make, suggest or take from your file:
 - No rule that fits comes earlier in the list than the key's, or has an easier grade.
 - A rival is found for the key exactly when some rule in the catalog gets a term right beyond those that define it, and then breaks. The one that's found does so, at the term and with the number that are given for it. No other such rule lasts longer, or lasts as long and comes earlier in the list.
 
+For the answers that are worked out for a puzzle's blanks:
+- There are two exactly when two are asked for, the puzzle shows fewer than nine terms, the second is from 1 to 9,999, and every rule that fits the shown terms agrees on it. Otherwise there's one.
+- The first is the puzzle's usual answer, and the second is what the key's rule gives after it.
+- A pupil who follows any rule in the catalog that fits the shown terms gets all of them.
+
 A bonus pattern fits at least five terms, and enough to confirm it in the same way, and then gives a number that isn't the next term. No rival lasts longer, or lasts as long and comes earlier in the list. NOTES.md says what counts as a rival. The real rule comes later in the list, and has all the guarantees above.
 
 For each of your own questions, once it's been read:
@@ -76,7 +89,7 @@ For each of your own questions, once it's been read:
 
 For the arcs that are worked out for the key and the bonus page:
 - Each arc's arithmetic gives the number that it points to. Where several arcs make a sum, each quotes the term that it starts from, and together they add up.
-- Every term that the rule makes has an arc into it, including the answer and a pattern's wrong guess.
+- Every term that the rule makes has an arc into it, including each answer and a pattern's wrong guess.
 - Each arc starts from a number that the rule uses, and does to it just what the rule does.
 - A table of differences has every row in full, down to the constant one.
 
@@ -93,9 +106,10 @@ Each random draft is checked against its rivals as the program runs, by a search
 
 ## What's only tested
 
-- **The words.** A reader that knows only the sentences (src/reader.tests) follows each kind of rule on generated terms. It also follows every sentence of generated booklets, printed and saved, and has to reach the terms, the answer, the grade, the rival's wrong number and the bonus pattern's break.
+- **The words.** A reader that knows only the sentences (src/reader.tests) follows each kind of rule on generated terms. It also follows every sentence of generated booklets, printed and saved, and has to reach the terms, the answers, the grade, the rival's wrong number and the bonus pattern's break.
 - **The pages.** The SVG is read back (src/svg.tests), and its numbers, badges, words and footers are compared with the booklet. Tiles have to keep apart and inside the margins. The bonus has to be one page, for 45 seeds that include the tallest found. The width of text isn't measured, and no test renders a page.
 - **The drawn arcs.** Each is traced by its coordinates to its tiles and its label, and worked out from the label's text (src/tracing.tests), in the key and on the bonus page. A sum of three is drawn as a band under its terms with one arc to the sum, and none of those may cross.
+- **`--two`:** that the sheet has a blank for each answer in the key, printed and saved, and that the puzzles and bonus patterns are the same as without it. Every byte of three booklets without it is pinned, printed and saved.
 - **Your file and its report:** reading the lines, the report's words, finding two questions that share four terms in a row, and that `--own` refuses a file only for the reasons above.
 - **The choice of puzzles:** that the kinds take turns, that no two sequences share four terms in a row, that the bonus page is full and depends only on the seed, apart from patterns that give way to yours, and that the same options make the same booklet. Four booklets are pinned, so that they stay as they were first made. Which bonus patterns are preferred is checked for just one seed.
-- **The command and saving:** options, exit codes, each file's name and contents, that other files are left alone, and that no old page stays. A sample of simulated kills, power cuts and disk failures has to mix no booklets, and running again has to mend it. Two runs at once have to take turns. test/run.sh saves 4,800 puzzles with the built program, and checks and saves a file of 6,000 questions.
+- **The command and saving:** options, exit codes, each file's name and contents, that other files are left alone, and that no old page stays. A sample of simulated kills, power cuts and disk failures has to mix no booklets, and running again has to mend it. Two runs at once have to take turns. test/run.sh saves 4,800 puzzles with the built program, with and without `--two`, and checks and saves a file of 6,000 questions.
