@@ -22,7 +22,7 @@
 - The catalog is README.md's list, and the "simplest" rule is the one that comes first in it. Its rules aren't applied to the differences, so 1, 2, 3, 6, 11, 20 has only the answer 37.
 - A puzzle shows five to nine terms. Five is the least, since endless rules of fourth differences fit any four.
 - No puzzle begins with three equal terms.
-- With `--two`, a puzzle keeps its single blank, with no message, if it shows nine terms, if the second number would be outside 1 to 9999, or if a rule that fits the shown terms gives another second number. The instruction and the printed key's wider column are the same for every puzzle, even if none has two blanks.
+- With `--two`, the instruction speaks of blanks and the printed key's answers take 12 columns, even if no puzzle has two blanks. "Ruled out" is always lined up under the rule. Without `--two`, it's one column short from puzzle 1000 on.
 - Without `--grade`, the made puzzles are shared evenly among the grades, easiest first, and any left over go to the easier grades.
 - Within a grade the kinds of rule take turns, and a rule that hasn't been used is preferred. Only made puzzles count for that.
 - No two sequences in a booklet share four terms in a row. A puzzle's first answer counts as a term. Its second doesn't, and nor does a bonus pattern's wrong guess. Shorter overlaps are allowed, even if they hint at an answer.
