@@ -72,30 +72,37 @@ For every puzzle that the program can make, suggest or take from your file:
 - Every rule in the catalog that fits the shown terms gives the same answer, whatever its numbers are.
 - At least two terms are shown beyond those that define the key's rule, or four where two moves take turns. Once the rule's operations are known, the defining terms leave no choice of its numbers.
 - No rule that fits comes earlier in the list than the key's, or has an easier grade.
-- A rival is found for the key exactly when some rule in the catalog gets a term right beyond those that define it, and then breaks. The one that's found does so, at the term and with the number that are given for it. No other such rule lasts longer, or lasts as long and comes earlier in the list.
+- A rival is found for the key's "Ruled out" line exactly when some rule in the catalog gets a term right beyond those that define it, and then gets a shown term wrong. It's the one that lasts longest, or the simplest of those. The place where it breaks, and the number that it gives there, are right.
 
-For the answers that are worked out for a puzzle's blanks:
-- There are two exactly when two are asked for, the puzzle shows fewer than nine terms, the second is from 1 to 9,999, and every rule that fits the shown terms agrees on it. Otherwise there's one.
+For the answers to a puzzle's blanks:
+- When two are asked for, there are two exactly when the puzzle shows fewer than nine terms, the second number is from 1 to 9,999, and every rule that fits the shown terms agrees on it. Otherwise there's one.
 - The first is the puzzle's usual answer, and the second is what the key's rule gives after it.
 - A pupil who follows any rule in the catalog that fits the shown terms gets all of them.
 
-A bonus pattern fits at least five terms, and enough to confirm it in the same way, and then gives a number that isn't the next term. No rival lasts longer, or lasts as long and comes earlier in the list. NOTES.md says what counts as a rival. The real rule comes later in the list, and has all the guarantees above.
+For each pattern on the bonus page:
+- It fits at least five terms, with as many to spare as a key's rule needs, and then gives a wrong number.
+- It's the rival that lasts longest, or the simplest of those. NOTES.md says what counts as a rival.
+- The real rule comes later in the list. It fits all the terms, is confirmed like a key's rule, and is the simplest that fits.
 
-For each of your own questions, once it's been read:
+A question is fair if it shows at least five terms, every rule that fits them gives its answer, and the simplest of those rules has the terms to spare that a key's rule needs. For each question that `--check` has read:
 - It's called fair exactly when it is, and is then kept as you wrote it. The check passes exactly when all of them are.
-- Every answer is listed that comes from a rule that fits your terms and needs no more to define it. Each comes once, with the simplest such rule, simplest first.
-- A repair shows your terms and then your answer, and at most nine terms in all. It follows the simplest rule that gives your answer, and no earlier stop after your terms would be fair.
-- It gets no repair only if no listed rule gives your answer, or if that rule leads to no fair puzzle within the limits.
+- The listed answers are those of every rule that fits your terms and needs no more to define it. Each comes once, with the simplest such rule, simplest first.
+- A repair shows your terms and then your answer, and at most nine terms in all. It follows the rule that's listed for your answer, and stops as soon as the question is fair.
+- An unfair question gets no repair only if your answer isn't listed, or if its listed rule leads to no fair puzzle within the limits. No other rule is tried, so a question that "cannot be made fair" may still have a repair by another one.
 
-For the arcs that are worked out for the key and the bonus page:
+If `--own` accepts your file, each question becomes a fair puzzle that begins with your terms and then your answer. That it's left alone if it's fair, and otherwise gets the same repair as in `--check`, is only tested.
+
+For the arcs that are worked out from a rule and a row of numbers that follow it:
 - Each arc's arithmetic gives the number that it points to. Where several arcs make a sum, each quotes the term that it starts from, and together they add up.
-- Every term that the rule makes has an arc into it, including each answer and a pattern's wrong guess.
+- Every number in the row that the rule makes has an arc into it.
 - Each arc starts from a number that the rule uses, and does to it just what the rule does.
 - A table of differences has every row in full, down to the constant one.
 
+That the key and the bonus page use the right rule and the whole row, including each answer and a pattern's wrong guess, is only tested.
+
 A booklet that's made has one puzzle for each of your questions, and as many more as were asked for. They run easiest first, and each shows five to nine terms. Yours begin their grades, in the file's order. The others are all of the grade that was asked for, or else shared evenly, with any left over going to the easier grades. It has at most four bonus patterns, each of a different kind.
 
-Each random draft is checked against its rivals as the program runs, by a search that's proved to miss none. It's proved that this check accepts any draft with a fair opening, and returns the shortest such opening that it's allowed to.
+Puzzles are drafted at random, and each draft is checked as the program runs. The check is proved to miss no rival, to accept any draft that becomes fair as more of it is shown, and to stop as soon as it does. For a bonus pattern, it starts looking after the break.
 
 ### Where the proofs stop
 
