@@ -1,7 +1,7 @@
 # Notes
 
 ## Open questions
-- **With `--two`, is one blank right for a puzzle whose second number has two answers?** After 5, 8, 13, 21, 34, every rule that fits gives 55. But then adding the last two terms gives 89, and constant fourth differences give 88. The ticket asks for a second blank there, which would break rule 1, so such a puzzle keeps its single blank. Showing another term would also mend it, but the ticket keeps the shown terms as they are.
+None.
 
 ## Rules that must always hold
 1. No question has two answers: every rule in the catalog that fits the shown terms gives the answer in the key, and both answers where there are two blanks.
