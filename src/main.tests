@@ -992,3 +992,13 @@ test "--two saves its booklet over one without it, and the other way round" with
     check_saved(Request { seed: 4, count: 2 }, run_command("--seed 4 -n 2 --out week"))
   })
 }
+
+test "a second file or grade is refused, and doesn't replace the first" with scenarios {
+  with_tool(() => {
+    write_file("a.txt", "2, 4, 8 = 16\n")
+    write_file("b.txt", "3, 7, 11, 15, 19 = 23\n")
+    expect_refusal(run_command("--check a.txt --check b.txt"), 2, ["--check"])
+    expect_refusal(run_command("--seed 1 --own a.txt --own b.txt"), 2, ["--own"])
+    expect_refusal(run_command("--grade easy --grade hard"), 2, ["--grade"])
+  })
+}
