@@ -17,11 +17,13 @@ None.
 11. Without `--own`, the same options always make the same puzzles, answers and bonus patterns, so the footer of a sheet that's already printed still gives its key.
 12. Every puzzle has as many blanks on the sheet as it has answers in the key, and a second answer is what the key's rule gives after the first.
 13. `--two` changes no puzzle, shown term, order, grade or bonus pattern, and nothing of it shows in a booklet that's made without it.
+14. No option is silently dropped. One that's given twice, in either spelling and even with the same value, is named and refused, and nothing is printed or saved.
 
 ## Other rules that a user would notice
 - The catalog is README.md's list, and the "simplest" rule is the one that comes first in it. Its rules aren't applied to the differences, so 1, 2, 3, 6, 11, 20 has only the answer 37.
 - A puzzle shows five to nine terms. Five is the least, since endless rules of fourth differences fit any four.
 - No puzzle begins with three equal terms.
+- `--help` prints the help and makes nothing. It isn't refused if it's repeated, and an option after it may not be checked.
 - With `--two`, the instruction speaks of blanks and the printed key's answers take 12 columns, even if no puzzle has two blanks. "Ruled out" is always lined up under the rule. Without `--two`, it's one column short from puzzle 1000 on.
 - Without `--grade`, the made puzzles are shared evenly among the grades, easiest first, and any left over go to the easier grades.
 - Within a grade the kinds of rule take turns, and a rule that hasn't been used is preferred. Only made puzzles count for that.

@@ -15,7 +15,7 @@ Makes number sequence puzzles that have just one answer. It builds a rule, fits 
 
 `--out` saves puzzles-1.svg, key-1.svg, bonus-1.svg and any further pages, and prints their names. It replaces a booklet that's already in that folder, and removes that one's extra pages. It leaves all other files alone, and saves nothing if one of them has a name that a page needs. Every page ends with the options that make it again.
 
-It exits with 1 if it can't find that many different puzzles (there are about 1,800 easy ones, and more of the others), 2 for a wrong option, 3 if it can't write, and 141 if what's reading its output stops early.
+It exits with 1 if it can't find that many different puzzles (there are about 1,800 easy ones, and more of the others), 2 for an option that's wrong or given twice, 3 if it can't write, and 141 if what's reading its output stops early.
 
 ## The next two numbers
 

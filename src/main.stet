@@ -176,8 +176,17 @@ fn describe_problem(problem: Problem) -> LogLine {
   }
 }
 
+fn read_options() -> Options {
+  // `reject_repeats` lets a flag be repeated, so that one is counted here.
+  if Env.args().count(argument => argument == "--two") > 1 {
+    fail cli.invalid("what-comes-next", "--two was given twice")
+  }
+
+  cli.read<Options>("what-comes-next", reject_repeats: true)
+}
+
 fn main() -> u8 {
-  options = cli.read<Options>("what-comes-next") catch e { return cli.report(e) }
+  options = read_options() catch e { return cli.report(e) }
   {
     if options.check is some(file) { return check_questions(file.path()) }
     make_booklet(options)
