@@ -1040,3 +1040,104 @@ test "every option is accepted once and refused twice, however it's written" wit
     for way in ways { expect run_command(way).exit_code == 0 }
   })
 }
+
+test "the key accepts the next prime after seven in a row" with scenarios {
+  with_tool(() => {
+    expect run_command("--seed 2436") == CommandResult {
+      stdout: """
+        WHAT COMES NEXT
+        Write the next number, and the rule that you used.
+
+          1. easy    1, 3, 9, 27, 81, 243, __
+          2. easy    5, 7, 11, 13, 17, 19, 23, __
+          3. easy    10, 19, 28, 37, 46, __
+          4. easy    9, 23, 37, 51, 65, __
+          5. medium  1, 6, 16, 36, 76, 156, __
+          6. medium  7, 10, 20, 23, 46, 49, 98, __
+          7. medium  9, 9, 18, 54, 216, 1080, __
+          8. medium  8, 79, 13, 67, 18, 55, 23, 43, __
+          9. hard    3, 36, 9, 32, 27, 28, 81, 24, __
+         10. hard    4, 9, 22, 53, 128, 309, __
+         11. hard    4, 10, 19, 36, 69, 129, 230, __
+         12. hard    5, 8, 16, 30, 51, 80, __
+
+        KEY
+
+          1. 729   Each time, multiply by 3.
+                   Ruled out: “Two strands take turns. In the first, multiply by 9. In the second, add 24.” Term 6 would be 51.
+          2. 25    Take turns: add 2, then add 4.
+                   Also accept 29: These are the primes, in order.
+          3. 55    Each time, add 9.
+          4. 79    Each time, add 14.
+          5. 316   Each time, multiply by 2, then add 4.
+          6. 101   Take turns: add 3, then multiply by 2.
+                   Ruled out: “Take turns: add 3, then add 10.” Term 5 would be 33.
+          7. 6480  Multiply by 1, then by 2, then by 3, and so on.
+                   Ruled out: “Add up the last two terms.” Term 4 would be 27.
+          8. 28    Two strands take turns. In the first, add 5. In the second, subtract 12.
+          9. 243   Two strands take turns. In the first, multiply by 3. In the second, subtract 4.
+         10. 746   Add twice the last term to the one before it.
+         11. 389   The third differences go up by 3 each time.
+         12. 118   The second differences go up by 1 each time.
+
+        BONUS: PATTERNS THAT BREAK
+        Each of these keeps to a simple rule for long enough to fool you.
+
+          2, 3, 6, 11, 20, 37, 68, 121
+             It looks like this: Add up the last three terms.
+             That works for 7 terms. But the next is 121, not 125!
+             The real rule: The third differences go up by 2 each time.
+          2, 1, 3, 4, 7, 22, 66
+             It looks like this: Add up the last two terms.
+             That works for 5 terms. But the next is 22, not 11!
+             The real rule: The third differences go up by 7 each time.
+          3, 6, 12, 24, 48, 42, 192, 60
+             It looks like this: Each time, multiply by 2.
+             That works for 5 terms. But the next is 42, not 96!
+             The real rule: Two strands take turns. In the first, multiply by 4. In the second, add 18.
+          3, 9, 18, 33, 57, 93
+             It looks like this: Add up the last two terms, then add 6.
+             That works for 5 terms. But the next is 93, not 96!
+             The real rule: The second differences go up by 3 each time.
+
+        Made with --seed 2436 --count 12
+
+        """,
+    }
+  })
+}
+
+test "--check warns of the next prime, for a fair question or a repair" with scenarios {
+  with_tool(() => {
+    mine = """
+      5, 7, 11 = 13
+      347, 349, 353, 359, 367 = 377
+      2903, 2909, 2917, 2927, 2939 = 2953
+      5, 11, 17, 23, 29 = 35
+      2, 3, 5, 7, 11, 13 = 17
+
+      """
+    expect check_file(mine) == CommandResult {
+      exit_code: 1,
+      stdout: """
+        Line 1: 5, 7, 11 = 13 is not fair.
+          13: Take turns: add 2, then add 4.
+          17: The differences go up by 2 each time.
+          19: Each time, multiply by 2, then subtract 3.
+          23: Add up the last three terms.
+          Ask instead: 5, 7, 11, 13, 17, 19, 23 = 25 (easy)
+          Also accept 29: These are the primes, in order.
+        Line 2: 347, 349, 353, 359, 367 = 377 is fair (medium).
+          377: The differences go up by 2 each time.
+          Also accept 373: These are the primes, in order.
+        Line 3: 2903, 2909, 2917, 2927, 2939 = 2953 is fair (medium).
+          2953: The differences go up by 2 each time.
+        Line 4: 5, 11, 17, 23, 29 = 35 is fair (easy).
+          35: Each time, add 6.
+        Line 5: 2, 3, 5, 7, 11, 13 = 17 is not fair.
+          Found no rule that gives 17.
+
+        """,
+    }
+  })
+}
