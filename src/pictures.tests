@@ -6,6 +6,7 @@ import ./grading { Family, Grade }
 import ./own { Own }
 import ./questions { Question }
 import ./reader { split_numbers }
+import ./samples
 import ./tracing
 import ./svg { Element, Plate }
 import ./fitting
@@ -184,7 +185,12 @@ fn check_key(made: Booklet) {
     expect highlighted(tiles) == List.filled_by(numbers.size, later => puzzle.shown.size + later)
     expect not tiles.any(tile => tile.is_struck_out)
 
-    words = svg.words(blocks[at], plates)
+    var words = svg.words(blocks[at], plates)
+    if reader.line_for_primes(puzzle.shown, numbers) is some(line) {
+      check_under_rule(line, words[0], blocks[at], tiles)
+      _ = words.remove(words.find(line) else panic("the line is on a tile"))
+    }
+
     [rule, grade, ..] = words else panic("expected a rule and a grade")
     expect rule == wording.describe(puzzle.rule)
     expect words.size <= 3 and words.get(2) == wording.describe_rival(puzzle)
@@ -192,6 +198,19 @@ fn check_key(made: Booklet) {
     if words.get(2) is some(rival_line) { reader.check_rival(puzzle.shown, rival_line) }
     check_arcs(blocks[at], tiles, puzzle.rule)
   }
+}
+
+// The line has to be lined up with the rule, and to lie between that and all of the drawing.
+fn check_under_rule(line: Str, rule: Str, block: [Element], tiles: [Plate]) {
+  above = place_of(rule, block)
+  below = place_of(line, block)
+  expect below.x == above.x and below.y >= above.y + 14
+  expect tiles.all(tile => tile.area.top > below.y)
+  expect block.all(part => not part.is_arc_label() or part.place().y >= below.y + 14)
+}
+
+fn place_of(text: Str, block: [Element]) -> svg.Point {
+  (block.first_where(part => part.text == text) else panic("this is missing: {text}")).place()
 }
 
 fn check_bonus(made: Booklet) {
@@ -233,6 +252,13 @@ test "the sheet and the key read back as the puzzles that were made" (
 test "a long booklet, with every kind of rule, reads back across its pages" {
   made = Booklet(Request { seed: 2, count: 300, wants_two: each(false, true) })
   expect Set.of(made.puzzles.map(puzzle => grading.family(puzzle.rule))).size == 15
+  check_sheet(made)
+  check_key(made)
+}
+
+test "a pupil who continues any run of primes finds their numbers in the saved key" {
+  request = Request { seed: 1, count: 1, wants_two: each(false, true) }
+  made = Booklet { request, puzzles: samples.prime_puzzles(), surprises: [] }
   check_sheet(made)
   check_key(made)
 }

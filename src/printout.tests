@@ -4,6 +4,7 @@ import ./booklet { Request }
 import ./grading { Grade }
 import ./reader { split_numbers }
 import ./rivals
+import ./samples
 
 type SmallCount = Int where 1 <= it <= 40
 
@@ -45,6 +46,10 @@ fn check_text(made: Booklet) {
     expect rule == describe(puzzle.rule)
     reader.check_solution(grade, shown, numbers, rule)
 
+    if reader.line_for_primes(shown, numbers) is some(line) {
+      expect key_lines.pop() == "{" ".repeat(key_line.size - rule.size)}{line}"
+    }
+
     if rivals.tempting_rival(puzzle.shown) is some(rival) {
       rival_line = key_lines.pop() else panic("the key ends early")
       expect rival_line.contains("“{describe(rival.rule)}”")
@@ -77,6 +82,12 @@ test "a reader who follows the printed words gets the printed numbers" (
 
 test "a booklet of over a thousand puzzles reads as well" {
   check_text(Booklet(Request { seed: 1, count: 1_200, wants_two: each(false, true) }))
+}
+
+test "a pupil who continues any run of primes finds their numbers in the printed key" {
+  // The labels are wider after a thousand puzzles.
+  made = Booklet(Request { seed: 1, count: each(1, 1_000), wants_two: each(false, true) })
+  check_text(Booklet { ..made, puzzles: made.puzzles + samples.prime_puzzles() })
 }
 
 // The key's choice of rival may change, so those lines are left out.

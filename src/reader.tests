@@ -150,6 +150,31 @@ pub fn check_rival(shown: [Int], rival_line: Str) {
   expect split_numbers(verdict) == ("Term # would be #.", [agreed + 1, guess(rival, shown)])
 }
 
+// The primes, to some way past the largest term.
+pub const primes = sieve(10_100)
+
+fn sieve(end: Size) -> List<Int> {
+  var is_struck_out = List.filled(end, false), found = List<Int>()
+  for number in 2..end {
+    if is_struck_out[number] { continue }
+    found.push(number)
+    for times in 2..end.ceil_div(number) { is_struck_out[times * number] = true }
+  }
+
+  found
+}
+
+// A pupil who finds the shown terms in a list of the primes fills the blanks from that list.
+// Returns the line that the key needs for them, or none if there's no such pupil or its answers are
+// theirs.
+pub fn line_for_primes(shown: [Int], answers: [Int]) -> Text? {
+  start = try primes.find(shown[0])
+  if not primes[start..].starts_with(shown) { return none }
+  theirs = primes[start + shown.size..][..answers.size]
+  if theirs == answers { return none }
+  "Also accept {theirs.map(prime => "{prime}").join(", ")}: These are the primes, in order."
+}
+
 // Checks the three lines about a pattern that breaks. Returns how many terms it held for, and its
 // wrong guess at the next.
 pub fn check_surprise(terms: [Int], lines: [Text]) -> (Size, Int) {
