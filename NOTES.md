@@ -18,19 +18,21 @@ None.
 12. Every puzzle has as many blanks on the sheet as it has answers in the key, and a second answer is what the key's rule gives after the first.
 13. `--two` changes no puzzle, shown term, order, grade or bonus pattern, and nothing of it shows in a booklet that's made without it.
 14. No option is silently dropped. One that's given twice, in either spelling and even with the same value, is named and refused, and nothing is printed or saved.
+15. A pupil who correctly continues a rising run of primes always finds their numbers in the key.
 
 ## Other rules that a user would notice
 - The catalog is README.md's list, and the "simplest" rule is the one that comes first in it. Its rules aren't applied to the differences, so 1, 2, 3, 6, 11, 20 has only the answer 37.
 - A puzzle shows five to nine terms. Five is the least, since endless rules of fourth differences fit any four.
 - No puzzle begins with three equal terms.
 - `--help` prints the help and makes nothing. It isn't refused if it's repeated, and an option after it may not be checked.
-- With `--two`, the instruction speaks of blanks and the printed key's answers take 12 columns, even if no puzzle has two blanks. "Ruled out" is always lined up under the rule. Without `--two`, it's one column short from puzzle 1000 on.
+- With `--two`, the instruction speaks of blanks and the printed key's answers take 12 columns, even if no puzzle has two blanks. "Ruled out" is always lined up under the rule. Without `--two`, it's one column short from puzzle 1000 on, though "Also accept" isn't.
 - Without `--grade`, the made puzzles are shared evenly among the grades, easiest first, and any left over go to the easier grades.
 - Within a grade the kinds of rule take turns, and a rule that hasn't been used is preferred. Only made puzzles count for that.
 - No two sequences in a booklet share four terms in a row. A puzzle's first answer counts as a term. Its second doesn't, and nor does a bonus pattern's wrong guess. Shorter overlaps are allowed, even if they hint at an answer.
 - The bonus page has up to four patterns, each of a different kind. It prefers terms up to 200, and then the patterns that were confirmed most often. It depends only on the seed, and comes from drafts of its own and not from the sheet's puzzles. A pattern that shares four terms with one of the tutor's puzzles is dropped, the others stay, and its replacement goes last.
 - A rival is a rule that fits the terms that would define it, gets at least one term right beyond those that it starts from, and then disagrees with a shown term.
 - The key names only a rival that got a term right beyond those that define it: the one that lasted longest, or the simplest of those. If there's none, it has no "Ruled out" line. A rival's prediction may be zero or negative.
+- In the saved key, "Also accept" is between the rule and its drawing, in the rule's size of type.
 - Every page of the saved sheet has lines for a name and date, and the printed text has none. The saved bonus page draws arcs for both the pattern and the real rule, in smaller type than the key so that it stays one page. It would run on to a second before it shrank any further.
 - `--check` lists each answer once, with the simplest rule that gives it, from the rules that fit the terms and need no more than those to define them. Among equally simple rules, adding comes before multiplying, first move first.
 - A repair follows the rule that's listed for the tutor's answer, even if another rule would be fair sooner.

@@ -63,7 +63,12 @@ The rules are listed from the simplest. A rival may use any whole numbers, howev
 | hard | Weighted sum of the last two terms | 1, 2, 5, 12, 29 | 4 |
 | hard | Constant fourth differences | 1, 2, 4, 8, 16, 31 | 5 |
 
-Nothing is promised about rules outside this list, such as the primes or multiplying by a fraction.
+Nothing is promised about rules outside this list, apart from the primes. If the shown terms are primes in rising order with none skipped, and the primes that follow differ from the key's answers, the key has a warning under the rule, with a prime for each blank:
+
+      2. 25    Take turns: add 2, then add 4.
+               Also accept 29: These are the primes, in order.
+
+`--check` ends a question's report with the same line, if it applies to a fair question or to its repair. The primes change no verdict, repair or grade. Other rules outside the catalog, such as adding the digits or multiplying by a fraction, get no warning.
 
 ## What's proved
 

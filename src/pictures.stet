@@ -80,9 +80,10 @@ fn solution(number: Int, puzzle: Puzzle, wants_two: Bool) -> Block {
   var blocks: List<Block> = [
     Block { height: 0, drawing: paper.badge(number, puzzle.grade(), 0) },
     paper.sentence(wording.describe(puzzle.rule)),
-    diagram(cells, arcs(puzzle.rule, puzzle.shown + answers)),
   ]
 
+  if wording.describe_primes(puzzle, wants_two) is some(line) { blocks.push(paper.sentence(line)) }
+  blocks.push(diagram(cells, arcs(puzzle.rule, puzzle.shown + answers)))
   if wording.describe_rival(puzzle) is some(line) { blocks.push(paper.small_print(line)) }
   paper.stack(blocks)
 }

@@ -32,8 +32,11 @@ fn key(puzzles: [Puzzle], wants_two: Bool) -> Text {
   for at, puzzle in puzzles {
     lead = "{label(at)}{list_terms(puzzle.answers(wants_two)).pad_end(column)}"
     out.add("{lead}{describe(puzzle.rule)}\n")
+    if wording.describe_primes(puzzle, wants_two) is some(line) {
+      out.add("{" ".repeat(lead.size)}{line}\n")
+    }
 
-    // Labels are wider from puzzle 1000 on, which a key of single answers has never allowed for.
+    // Labels are wider from puzzle 1000 on, which this line allows for only with --two.
     indent = if wants_two { lead.size } else { 11 }
     if wording.describe_rival(puzzle) is some(line) { out.add("{" ".repeat(indent)}{line}\n") }
   }

@@ -2,6 +2,7 @@
 import printf
 import ./booklet { Request }
 import ./catalog { Move, Rule, Term }
+import ./primes
 import ./puzzle { Puzzle }
 import ./rivals
 import ./surprise { Surprise }
@@ -34,6 +35,12 @@ pub fn describe(rule: Rule) -> Text {
   }
 }
 
+// Says what to accept from a pupil who sees the primes, if that isn't in the key already.
+pub fn describe_primes(puzzle: Puzzle, wants_two: Bool) -> Text? {
+  accepted = try primes.also_accepted(puzzle.shown, puzzle.answers(wants_two))
+  "Also accept {list_terms(accepted)}: These are the primes, in order."
+}
+
 // Says which tempting rival the puzzle's terms ruled out last, if there was one.
 pub fn describe_rival(puzzle: Puzzle) -> Text? {
   rival = try rivals.tempting_rival(puzzle.shown)
@@ -56,7 +63,7 @@ pub fn number(n: Int) -> Text {
   if n < 0 { "−{-n}" } else { "{n}" }
 }
 
-pub fn list_terms(terms: [Term]) -> Text { terms.map(term => "{term}").join(", ") }
+pub fn list_terms(terms: [Int]) -> Text { terms.map(term => "{term}").join(", ") }
 
 // Writes a question as the tutor's file does.
 pub fn equation(terms: [Term], answer: Term) -> Text { "{list_terms(terms)} = {answer}" }
