@@ -1141,3 +1141,101 @@ test "--check warns of the next prime, for a fair question or a repair" with sce
     }
   })
 }
+
+test "the footer quotes a name with a space and an apostrophe" with scenarios {
+  with_tool(() => {
+    mine = """
+      5, 7, 11, 13, 17, 19, 23 = 25
+      2903, 2909, 2917, 2927, 2939 = 2953
+      5, 8, 13, 21, 34 = 55
+
+      """
+    write_file("term/Ann's week.txt", mine)
+    expect run_command(`--own "term/Ann's week.txt" --seed 7 --count 0 --two`) == CommandResult {
+      stdout: """
+        WHAT COMES NEXT
+        Fill in the blanks, and write the rule that you used.
+
+          1. easy    5, 7, 11, 13, 17, 19, 23, __, __
+          2. medium  2903, 2909, 2917, 2927, 2939, __, __
+          3. medium  5, 8, 13, 21, 34, __
+
+        KEY
+
+          1. 25, 29      Take turns: add 2, then add 4.
+                         Also accept 29, 31: These are the primes, in order.
+          2. 2953, 2969  The differences go up by 2 each time.
+                         Also accept 2953, 2957: These are the primes, in order.
+          3. 55          Add up the last two terms.
+
+        BONUS: PATTERNS THAT BREAK
+        Each of these keeps to a simple rule for long enough to fool you.
+
+          8, 11, 19, 30, 49, 88, 166
+             It looks like this: Add up the last two terms.
+             That works for 5 terms. But the next is 88, not 79!
+             The real rule: The third differences go up by 7 each time.
+          2, 4, 8, 16, 32, 28, 128, 40
+             It looks like this: Each time, multiply by 2.
+             That works for 5 terms. But the next is 28, not 64!
+             The real rule: Two strands take turns. In the first, multiply by 4. In the second, add 12.
+          5, 10, 15, 20, 25, 40, 35, 80
+             It looks like this: Each time, add 5.
+             That works for 5 terms. But the next is 40, not 30!
+             The real rule: Two strands take turns. In the first, add 10. In the second, multiply by 2.
+          1, 1, 2, 6, 24, 76, 191
+             It looks like this: Multiply by 1, then by 2, then by 3, and so on.
+             That works for 5 terms. But the next is 76, not 120!
+             The real rule: The third differences go up by 9 each time.
+
+        Made with --seed 7 --count 0 --two --own 'Ann'\\''s week.txt'
+
+        """,
+    }
+  })
+}
+
+test "the footer puts ./ before a name that begins with a dash" with scenarios {
+  with_tool(() => {
+    write_file("-x.txt", "2903, 2909, 2917, 2927, 2939 = 2953\n347, 349, 353, 359, 367 = 377\n")
+    expect run_command("--own ./-x.txt --seed 7 --count 0") == CommandResult {
+      stdout: """
+        WHAT COMES NEXT
+        Write the next number, and the rule that you used.
+
+          1. medium  2903, 2909, 2917, 2927, 2939, __
+          2. medium  347, 349, 353, 359, 367, __
+
+        KEY
+
+          1. 2953  The differences go up by 2 each time.
+          2. 377   The differences go up by 2 each time.
+                   Also accept 373: These are the primes, in order.
+                   Ruled out: “Add up the last two terms, then subtract 343.” Term 5 would be 369.
+
+        BONUS: PATTERNS THAT BREAK
+        Each of these keeps to a simple rule for long enough to fool you.
+
+          8, 11, 19, 30, 49, 88, 166
+             It looks like this: Add up the last two terms.
+             That works for 5 terms. But the next is 88, not 79!
+             The real rule: The third differences go up by 7 each time.
+          2, 4, 8, 16, 32, 28, 128, 40
+             It looks like this: Each time, multiply by 2.
+             That works for 5 terms. But the next is 28, not 64!
+             The real rule: Two strands take turns. In the first, multiply by 4. In the second, add 12.
+          5, 10, 15, 20, 25, 40, 35, 80
+             It looks like this: Each time, add 5.
+             That works for 5 terms. But the next is 40, not 30!
+             The real rule: Two strands take turns. In the first, add 10. In the second, multiply by 2.
+          1, 1, 2, 6, 24, 76, 191
+             It looks like this: Multiply by 1, then by 2, then by 3, and so on.
+             That works for 5 terms. But the next is 76, not 120!
+             The real rule: The third differences go up by 9 each time.
+
+        Made with --seed 7 --count 0 --own ./-x.txt
+
+        """,
+    }
+  })
+}
