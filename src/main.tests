@@ -2,10 +2,12 @@
 import codec
 import file_details
 import sha256
+import shlex
 import server/scenarios {
   CommandResult, check_concurrent, main_host, power_loss, read_file, remove_file, run_command,
   start_command, write_file,
 }
+import ./svg
 
 fn with_tool(scene: fn()) { scenarios.run(main, autostart: false, scene) }
 
@@ -1236,6 +1238,43 @@ test "the footer puts ./ before a name that begins with a dash" with scenarios {
         Made with --seed 7 --count 0 --own ./-x.txt
 
         """,
+    }
+  })
+}
+
+table NamePiece | text: Str {
+  letter        | "a"
+  extension     | ".txt"
+  dash          | "-"
+  option        | "--two"
+  space         | " "
+  spaces        | "  "
+  apostrophe    | "'"
+  quote         | "\""
+  backslash     | "\\"
+  markup        | "<&>"
+  accent        | "é"
+}
+
+test "whatever the file's name, any page's footer makes the booklet again in its folder" (
+  first: NamePiece,
+  rest: [NamePiece?; 3],
+) with scenarios {
+  with_tool(() => {
+    name = "{first.text}{rest.filter_map(piece => piece?.text).join("")}"
+    write_file("term/{name}", week_1)
+    write_file(name, week_1)
+    options = "--count 1 --own {shlex.quote("term/{name}")}"
+    printed = run_command(options)
+    footer = printed.stdout.lines().last() else panic("nothing was printed")
+    typed = footer.trim_prefix("Made with ")
+    expect run_command(typed) == printed
+
+    saved = run_command("{typed} --out week")
+    expect saved.exit_code == 0
+    for page in saved.stdout.lines() {
+      source = read_file("week/{page}") else panic("a page is missing")
+      expect svg.read_page(source).frame.any(part => part.shown_text() == footer)
     }
   })
 }

@@ -61,6 +61,18 @@ pub fn numbers_in(value: Str, form: Str) -> List<Int> {
 
 pub fn Element.get(self, name: Str) -> Text { @attributes.get(name) else "" }
 
+// Returns the text as a viewer shows it. Unless it's told to keep them, it shows a row of spaces as
+// one.
+pub fn Element.shown_text(self) -> Text {
+  spaced = if @get("xml:space") == "preserve" { @text } else { @text.words().list().join(" ") }
+  spaced
+    .replace("&#39;", "'")
+    .replace("&quot;", "\"")
+    .replace("&lt;", "<")
+    .replace("&gt;", ">")
+    .replace("&amp;", "&")
+}
+
 fn Element.number(self, name: Str) -> Int { numbers_in(@get(name), "#")[0] }
 
 // Returns where on the page a point in the element's own coordinates is.

@@ -58,3 +58,13 @@ sed -n 's/^ *[0-9]*\. \([0-9][0-9]*\(, [0-9]*\)*\)  .*/\1/p' out > answers
 paste -d = terms answers | sed -n 's/=\([0-9]*\), /, \1 = /p' > made.txt
 "$PROGRAM" --check made.txt > out
 test "$(grep -c ' is fair ' out)" = "$pairs"
+
+# A real shell reads a footer back, whichever character the file's name has, first or further on.
+mkdir names
+awk 'BEGIN { for (code = 32; code < 127; code++) if (code != 47)
+  printf "%cx\nx%c%cy\n", code, code, code }' > names.txt
+while IFS= read -r name; do
+  echo '3, 7, 11, 15, 19 = 23' > "names/$name"
+  "$PROGRAM" --count 1 --own "names/$name" > out
+  (cd names && eval "\"\$PROGRAM\" $(sed -n 's/^Made with //p' ../out)") | cmp - out
+done < names.txt
