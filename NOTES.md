@@ -19,6 +19,7 @@ None.
 13. `--two` changes no puzzle, shown term, order, grade or bonus pattern, and nothing of it shows in a booklet that's made without it.
 14. No option is silently dropped. One that's given twice, in either spelling and even with the same value, is named and refused, and nothing is printed or saved.
 15. A pupil who correctly continues a rising run of primes always finds their numbers in the key.
+16. A footer's options, typed into a shell in the folder of the tutor's file, make that booklet again, unless the file's name can't be typed.
 
 ## Other rules that a user would notice
 - The catalog is README.md's list, and the "simplest" rule is the one that comes first in it. Its rules aren't applied to the differences, so 1, 2, 3, 6, 11, 20 has only the answer 37.
@@ -38,7 +39,8 @@ None.
 - A repair follows the rule that's listed for the tutor's answer, even if another rule would be fair sooner.
 - In a file of questions, a comment may be indented and in any encoding, and a byte-order mark is skipped. A number is just digits, with no sign. Only the first bad line is named.
 - `--own` names every line that can't be made fair, and every line that clashes with an earlier one. A question that's written twice clashes with itself.
-- A file counts as an old booklet's page if it has a page's name, and its footer has the options and that same page number. So a page that was edited in place is replaced, and one that was renamed to keep it, as key-2027.svg, is safe.
+- The footer quotes a file's name unless it has only ASCII letters, digits, `.`, `_` and `-`. Marks that change the direction of text, and line and paragraph separators, count as control characters there.
+- A file counts as an old booklet's page if it has a page's name, and its footer has the options, quoted or not, and that same page number. So a page that was edited in place is replaced, and one that was renamed to keep it, as key-2027.svg, is safe.
 - A save that's stopped or fails leaves the old booklet, or some of the pages of the old one or the new one. It may also leave the hidden folder .what-comes-next-unfinished. Running it again mends both.
 - A page that's replaced keeps its permissions. If any page of the old booklet is read-only, nothing is saved.
 - Two runs that save in one folder take turns, and the later one's booklet stays. On a disk that has no locks they can't, so rule 8 holds there only for one run at a time.

@@ -41,6 +41,8 @@ Write one on each line: three to nine terms, and then your answer. Numbers run f
 
 `--own FILE` puts your questions first within their grades, and says on standard error which lines it repaired. `--count` and `--grade` then govern only the other puzzles, and the count may be 0. Made puzzles and bonus patterns that share four terms in a row with yours are replaced. It exits with 1, and prints and saves nothing, if one of yours has no repair or two of them share four terms in a row. The footer has the file's name but not its questions, so keep the file to make that booklet again.
 
+The footer's options can be typed into a shell in that file's folder. The name is quoted where it needs to be, as in `--own 'Ann'\''s week.txt'`, and one that begins with `-` gets `./` in front. A name with control characters, or bytes that aren't UTF-8, can't be typed back, since the footer shows each of those as �.
+
 ## The catalog
 
 The rules are listed from the simplest. A rival may use any whole numbers, however large, including negative ones. Only the weights in the weighted sum have to be positive.

@@ -628,7 +628,7 @@ test "--own prints and saves nothing if a question can't be used" with scenarios
 test "a file's name can't break the footer, or pass for another page's number" {
   own = Own("Q&A\n<b>Page 2 of 2", questions.parse(week_1))
   page = pictures.pages(Booklet(Request { seed: 1, count: 0, own }), :puzzles)[0]
-  expect page.contains(" --own Q&amp;A\u{fffd}&lt;b&gt;Page 2 of 2<")
+  expect page.contains(" --own &#39;Q&amp;A\u{fffd}&lt;b&gt;Page 2 of 2&#39;<")
   expect pictures.is_page(page, 1) and not pictures.is_page(page, 2)
 }
 

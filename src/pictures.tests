@@ -76,8 +76,9 @@ test "the tallest bonus pages are one page too, and read back" {
 }
 
 test "pages that are already in people's folders are still known, whatever the footer becomes" {
+  own = each("", " --own Ann&#39;s week.txt", " --own -x.txt")
   footer = """
-    <text x='48' y='1088' font-size='10' fill='#66717f'>Made with --seed 7 --count 18</text>
+    <text x='48' y='1088' font-size='10' fill='#66717f'>Made with --seed 7 --count 18{own}</text>
     <text x='746' y='1088' font-size='10' fill='#66717f' text-anchor='end'>Page 2 of 4</text>
     """
   expect is_page(footer, 2) and not is_page(footer, 4)
