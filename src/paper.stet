@@ -66,18 +66,28 @@ pub fn pages(heading: Heading, blocks: [Block]) -> List<Text> {
 fn page(heading: Heading, body: [Html], page_number: Str) -> Html {
   right = page_width - margin
   foot = body_bottom + 22
-  footer_font = font_to_fit(heading.footer, footer_width, 10)
   """
     <svg xmlns='http://www.w3.org/2000/svg' width='210mm' height='297mm' viewBox='0 0 {page_width} {page_height}' font-family='Helvetica, Arial, sans-serif' fill='{ink}'>
     <rect width='{page_width}' height='{page_height}' fill='#ffffff'/>
     <text x='{margin}' y='74' font-family='Georgia, serif' font-size='30' font-weight='bold'>{heading.title}</text>
     <text x='{margin}' y='98' font-size='14' fill='{gray}'>{heading.subtitle}</text>
     {blank_lines(heading.blanks)}<line x1='{margin}' y1='112' x2='{right}' y2='112' stroke='{ink}' stroke-width='2'/>
-    {body}<text x='{margin}' y='{foot}' font-size='{footer_font}' fill='{gray}'>{heading.footer}</text>
+    {body}{footer_line(heading.footer, foot)}
     <text x='{right}' y='{foot}' font-size='10' fill='{gray}' text-anchor='end'>{page_number}</text>
     </svg>
 
     """
+}
+
+fn footer_line(text: Str, y: Int) -> Html {
+  font = font_to_fit(text, footer_width, 10)
+
+  // A viewer would show a row of spaces as one, and so misspell a file's name.
+  if text.contains("  ") {
+    "<text x='{margin}' y='{y}' font-size='{font}' fill='{gray}' xml:space='preserve'>{text}</text>"
+  } else {
+    "<text x='{margin}' y='{y}' font-size='{font}' fill='{gray}'>{text}</text>"
+  }
 }
 
 // These go beside the title, and so take no room from the body.

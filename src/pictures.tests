@@ -340,6 +340,11 @@ test "long labels and a long file's name are set smaller, and other text isn't" 
     == ["Made with --seed 1 --count 0 --own {name}"]
 }
 
+test "a saved footer shows both of two spaces in a file's name" {
+  page = svg.read_page(pages(unusual_booklet("week  1.txt"), each(Part.all))[0])
+  expect page.frame.any(part => part.shown_text().ends_with(" --own 'week  1.txt'"))
+}
+
 type Nudge = Int where 1 <= it <= 12
 
 test "whichever listed answer the tutor gives, its repair is drawn right" (
