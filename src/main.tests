@@ -1278,3 +1278,25 @@ test "whatever the file's name, any page's footer makes the booklet again in its
     }
   })
 }
+
+test "--check reads chapters that were joined with their byte-order marks" with scenarios {
+  with_tool(() => {
+    chapters = [
+      "\u{feff}# Chapter 3\r\n3, 7, 11, 15, 19 = 23\r\n",
+      "\u{feff}# Chapter 4\r\n1, 4, 9, 16, 25 = 36\r\n",
+      "\u{feff}\u{feff}1, 1, 2, 3, 5, 8 = 13\r\n",
+    ]
+
+    expect check_file(chapters.join("")) == CommandResult {
+      stdout: """
+        Line 2: 3, 7, 11, 15, 19 = 23 is fair (easy).
+          23: Each time, add 4.
+        Line 4: 1, 4, 9, 16, 25 = 36 is fair (medium).
+          36: The differences go up by 2 each time.
+        Line 5: 1, 1, 2, 3, 5, 8 = 13 is fair (medium).
+          13: Add up the last two terms.
+
+        """,
+    }
+  })
+}
