@@ -51,3 +51,27 @@ test "any question that's written down is read back" (terms: [Term; 9], answer: 
   written = shown.map(term => "{term}").join(each(",", " , "))
   expect parse("{written}={answer}") == [Question { line: 1, terms: shown, answer }]
 }
+
+table Sample | text: Str {
+  blank      | ""
+  comment    | "# Chapter 4"
+  indented   | "  # more"
+  question   | "2, 4, 8 = 16"
+  spaced     | " 1, 4, 9 = 16 "
+}
+
+type MarkCount = Int where 0 <= it <= 3
+
+test "byte-order marks at the starts of lines change nothing" (lines: List<(MarkCount, Sample)>) {
+  ending = each("\n", "\r\n")
+  plain = lines.map(((_, line)) => "{line.text}{ending}").join("")
+  marked = lines.map(((marks, line)) => "{"\u{feff}".repeat(marks)}{line.text}{ending}").join("")
+  expect parse("{marked}3, 7, 11 = 15") == parse("{plain}3, 7, 11 = 15")
+}
+
+test "a byte-order mark anywhere else in a question makes a bad line" {
+  written = " 12, 24, 48 = 96 "
+  at = each(1..=written.size)
+  marked = "{each("", "\u{feff}")}{written[..at]}\u{feff}{written[at..]}"
+  expect parse("1, 2, 3 = 4\n{marked}\n") fails BadLine { line: 2, .. }
+}
