@@ -37,7 +37,7 @@ None.
 - Every page of the saved sheet has lines for a name and date, and the printed text has none. The saved bonus page draws arcs for both the pattern and the real rule, in smaller type than the key so that it stays one page. It would run on to a second before it shrank any further.
 - `--check` lists each answer once, with the simplest rule that gives it, from the rules that fit the terms and need no more than those to define them. Among equally simple rules, adding comes before multiplying, first move first.
 - A repair follows the rule that's listed for the tutor's answer, even if another rule would be fair sooner.
-- In a file of questions, a comment may be indented and in any encoding, and a byte-order mark is skipped. A number is just digits, with no sign. Only the first bad line is named.
+- In a file of questions, a comment may be indented and in any encoding. Byte-order marks are skipped at the very start of any line, however many there are. Anywhere else in a question, even after an indent, one makes a bad line. A number is just digits, with no sign. Only the first bad line is named.
 - `--own` names every line that can't be made fair, and every line that clashes with an earlier one. A question that's written twice clashes with itself.
 - The footer quotes a file's name unless it has only ASCII letters, digits, `.`, `_` and `-`. Marks that change the direction of text, and line and paragraph separators, count as control characters there.
 - A file counts as an old booklet's page if it has a page's name, and its footer has the options, quoted or not, and that same page number. So a page that was edited in place is replaced, and one that was renamed to keep it, as key-2027.svg, is safe.

@@ -22,7 +22,7 @@ pub data NoQuestions {}
 pub fn parse(contents: [u8]) -> List<Question> {
   var found = List<Question>()
   for at, written in contents.utf8_lossy().lines() {
-    text = unicode.trim(written)
+    text = unicode.trim(skip_byte_order_marks(written))
     if text.is_empty() or text.starts_with("#") { continue }
     line = at + 1
     found.push(parse_question(text, line) catch mistake { fail BadLine { line, mistake } })
@@ -30,6 +30,13 @@ pub fn parse(contents: [u8]) -> List<Question> {
 
   if found.is_empty() { fail NoQuestions {} }
   found
+}
+
+// Files that were joined each bring their own, and an empty one brings nothing else.
+fn skip_byte_order_marks(line: Str) -> Str {
+  var rest = line
+  while rest.strip_prefix("\u{feff}") is some(after) { rest = after }
+  rest
 }
 
 fn parse_question(text: Str, line: Int) -> Question {
