@@ -1300,3 +1300,13 @@ test "--check reads chapters that were joined with their byte-order marks" with 
     }
   })
 }
+
+test "--out week/. saves in week" with scenarios {
+  with_tool(() => {
+    write_file("week/notes.txt", "Due Friday\n")
+    saved = run_command("--seed 1 --out week/.")
+    expect saved == CommandResult { stdout: "puzzles-1.svg\nkey-1.svg\nkey-2.svg\nbonus-1.svg\n" }
+    check_saved(Request { seed: 1, count: 12 }, saved)
+    expect read_file("week/notes.txt") == "Due Friday\n"
+  })
+}
