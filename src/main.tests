@@ -1310,3 +1310,25 @@ test "--out week/. saves in week" with scenarios {
     expect read_file("week/notes.txt") == "Due Friday\n"
   })
 }
+
+test "every spelling of a folder saves the same pages, whether or not it exists" with scenarios {
+  with_tool(() => {
+    if each(false, true) {
+      expect run_command("--seed 1 -n 13 --out week").exit_code == 0
+    }
+
+    folder = "{each("", "./", "././")}week{each("", "/", "/.", "/./", "//.", "/./.")}"
+    check_saved(Request { seed: 2, count: 2 }, run_command("--seed 2 -n 2 --out {folder}"))
+    expect files_in_week().size == 3
+  })
+}
+
+test "two saves take turns though they spell the folder differently" with scenarios {
+  with_tool(() => {
+    if each(false, true) {
+      expect run_command("--seed 1 -n 8 --out week/.").exit_code == 0
+    }
+
+    check_concurrent("--seed 2 -n 2 --out week/.", "--seed 3 -n 2 --out ./week")
+  })
+}

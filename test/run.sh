@@ -68,3 +68,12 @@ while IFS= read -r name; do
   "$PROGRAM" --count 1 --own "names/$name" > out
   (cd names && eval "\"\$PROGRAM\" $(sed -n 's/^Made with //p' ../out)") | cmp - out
 done < names.txt
+
+# A path that ends in /. names the same folder, whether it's absolute, a link or the current one.
+"$PROGRAM" --seed 1 --out plain > saved
+mkdir linked here
+ln -s linked link
+"$PROGRAM" --seed 1 --out "$PWD/new/week/." | cmp - saved
+"$PROGRAM" --seed 1 --out link/. | cmp - saved
+(cd here && "$PROGRAM" --seed 1 --out ./.) | cmp - saved
+for folder in new/week linked here; do diff -r plain $folder; done
