@@ -43,4 +43,4 @@ None.
 - A file counts as an old booklet's page if it has a page's name, and its footer has the options, quoted or not, and that same page number. So a page that was edited in place is replaced, and one that was renamed to keep it, as key-2027.svg, is safe.
 - A save that's stopped or fails leaves the old booklet, or some of the pages of the old one or the new one. It may also leave the hidden folder .what-comes-next-unfinished. Running it again mends both.
 - A page that's replaced keeps its permissions. If any page of the old booklet is read-only, nothing is saved.
-- Two runs that save in one folder take turns, and the later one's booklet stays. On a disk that has no locks they can't, so rule 8 holds there only for one run at a time.
+- Two runs that save in one folder take turns, however they spell it, and the later one's booklet stays. On a disk that has no locks they can't, so rule 8 holds there only for one run at a time.

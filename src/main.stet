@@ -122,8 +122,20 @@ fn page_number(name: Str) -> Int? {
 }
 
 fn deliver(made: Booklet, out: cli.File?) {
-  text = if out is some(folder) { save_pages(made, folder.path()) } else { printout.text(made) }
+  text = if out is some(folder) {
+    save_pages(made, folder_path(folder.setting()))
+  } else {
+    printout.text(made)
+  }
+
   io.with_stdout(add => add(text))
+}
+
+// No name can be added to a Path that ends in "/.", since Paths use "/./" as a marker. A Setting
+// that ends in "/./" loses that dot as it becomes a Path, so the slash has to go on first.
+fn folder_path(given: system.Setting) -> Path {
+  folder: system.Setting = if given.path_text().ends_with("/.") { "{given}/" } else { given }
+  "{folder}"
 }
 
 fn read_questions(path: Path) -> List<Question> {
