@@ -86,6 +86,12 @@ For the answers to a puzzle's blanks:
 - The first is the puzzle's usual answer, and the second is what the key's rule gives after it.
 - A pupil who follows any rule in the catalog that fits the shown terms gets all of them.
 
+For the primes to accept, as they're worked out from a puzzle's terms and answers:
+- There are some only if the terms are a rising run of primes. They continue that run, one for each blank, and differ from the answers.
+- A pupil who correctly continues such a run has written either those primes or, if there are none, the answers.
+
+That the keys and `--check` show those primes, in the right place, is only tested. It's tried for every puzzle that is a run of primes.
+
 For each pattern on the bonus page:
 - It fits at least five terms, with as many to spare as a key's rule needs, and then gives a wrong number.
 - It's the rival that lasts longest, or the simplest of those. NOTES.md says what counts as a rival.
@@ -124,6 +130,7 @@ Puzzles are drafted at random, and each draft is checked as the program runs. Th
 - **The pages.** The SVG is read back (src/svg.tests), and its numbers, badges, words and footers are compared with the booklet. Tiles have to keep apart and inside the margins. The bonus has to be one page, for 45 seeds that include the tallest found. The width of text isn't measured, and no test renders a page.
 - **The drawn arcs.** Each is traced by its coordinates to its tiles and its label, and worked out from the label's text (src/tracing.tests), in the key and on the bonus page. A sum of three is drawn as a band under its terms with one arc to the sum, and none of those may cross.
 - **`--two`:** that the sheet has a blank for each answer in the key, printed and saved, and that the puzzles and bonus patterns are the same as without it. Every byte of three booklets without it is pinned, printed and saved.
-- **Your file and its report:** reading the lines, the report's words, finding two questions that share four terms in a row, and that `--own` refuses a file only for the reasons above.
+- **The footer:** that its options make the same booklet again, for generated names of files, printed and saved. test/run.sh gives it to a real shell, with each printable ASCII character in the name.
+- **Your file and its report:** reading the lines, with or without byte-order marks, the report's words, finding two questions that share four terms in a row, and that `--own` refuses a file only for the reasons above.
 - **The choice of puzzles:** that the kinds take turns, that no two sequences share four terms in a row, that the bonus page is full and depends only on the seed, apart from patterns that give way to yours, and that the same options make the same booklet. Four booklets are pinned, so that they stay as they were first made. Which bonus patterns are preferred is checked for just one seed.
-- **The command and saving:** options, exit codes, each file's name and contents, that other files are left alone, and that no old page stays. A sample of simulated kills, power cuts and disk failures has to mix no booklets, and running again has to mend it. Two runs at once have to take turns. test/run.sh saves 4,800 puzzles with the built program, with and without `--two`, and checks and saves a file of 6,000 questions.
+- **The command and saving:** options, that each is refused the second time, exit codes, spellings of the folder, each file's name and contents, that other files are left alone, and that no old page stays. A sample of simulated kills, power cuts and disk failures has to mix no booklets, and running again has to mend it. Two runs at once have to take turns. test/run.sh saves 4,800 puzzles with the built program, with and without `--two`, and checks and saves a file of 6,000 questions.
