@@ -1,7 +1,7 @@
 # Notes
 
 ## Open questions
-None.
+- **Should a falling run of primes get the warning too?** A tutor's `23, 19, 17, 13, 11, 7, 5 = 1` is fair (subtract 4, then 2), and a pupil who counts down the primes writes 3. The ticket promises that a pupil who continues "a run of primes" finds their numbers in the key, but gives the line only for rising ones, so a falling run has none.
 
 ## Rules that must always hold
 1. No question has two answers: every rule in the catalog that fits the shown terms gives the answer in the key, and both answers where there are two blanks.
