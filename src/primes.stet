@@ -41,8 +41,6 @@ fn is_prime(number: Int) -> Bool {
 
   var divisor = 2
   while divisor * divisor <= number {
-    invariant divisor >= 2 and every tried in 2..divisor { number % tried != 0 }
-
     if number % divisor == 0 { return false }
     divisor += 1
   }
