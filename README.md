@@ -15,6 +15,8 @@ Makes number sequence puzzles that have just one answer. It builds a rule, fits 
 
 `--out` saves puzzles-1.svg, key-1.svg, bonus-1.svg and any further pages, and prints their names. It replaces a booklet that's already in that folder, and removes that one's extra pages. It leaves all other files alone, and saves nothing if one of them has a name that a page needs. Every page ends with the options that make it again.
 
+**Saving replaces a page that you edited in place, with no warning.** To keep your edits, rename the page first, as in key-2027.svg, or save in another folder.
+
 It exits with 1 if it can't find that many different puzzles (there are about 1,800 easy ones, and more of the others), 2 for an option that's wrong or given twice, 3 if it can't write, and 141 if what's reading its output stops early.
 
 ## The next two numbers
@@ -70,7 +72,7 @@ Nothing is promised about rules outside this list, apart from the primes. If the
       2. 25    Take turns: add 2, then add 4.
                Also accept 29: These are the primes, in order.
 
-`--check` ends a question's report with the same line, if it applies to a fair question or to its repair. The primes change no verdict, repair or grade. Other rules outside the catalog, such as adding the digits or multiplying by a fraction, get no warning.
+`--check` ends a question's report with the same line, if it applies to a fair question or to its repair. The primes change no verdict, repair or grade. A falling run of primes, such as 23, 19, 17, 13, 11, 7, 5, gets no warning. Other rules outside the catalog, such as adding the digits or multiplying by a fraction, get no warning.
 
 ## What's proved
 
