@@ -1,15 +1,12 @@
 // These tests run the real main on a simulated machine.
 import codec
-import file_details
 import sha256
 import shlex
-import server/scenarios {
-  CommandResult, check_concurrent, main_host, power_loss, read_file, remove_file, run_command,
-  start_command, write_file,
-}
+import server/scenarios { CommandResult, read_file, run_command, start_command, write_file }
+import ./command/week { check_saved, files_in_week }
 import ./svg
 
-fn with_tool(scene: fn()) { scenarios.run(main, autostart: false, scene) }
+pub fn with_tool(scene: fn()) { scenarios.run(main, autostart: false, scene) }
 
 test "prints the puzzles, their key and the bonus page" with scenarios {
   with_tool(() => {
@@ -136,260 +133,6 @@ test "a reader that goes away ends it with 141" with scenarios {
     process = start_command("--seed 1")
     process.close_output()
     expect process.wait_for_exit(1m) == 141
-  })
-}
-
-test "saving a shorter booklet removes the old pages, and nothing else" with scenarios {
-  with_tool(() => {
-    expect run_command("--seed 1 -n 30 --out week").stdout.contains("puzzles-3.svg\n")
-    write_file("week/notes.txt", "mine")
-    expect run_command("--seed 2 -n 2 --out week").exit_code == 0
-    expect (read_file("week/puzzles-1.svg") else "").contains("--seed 2 --count 2")
-    expect read_file("week/puzzles-2.svg") is none and read_file("week/puzzles-3.svg") is none
-    expect read_file("week/notes.txt") == "mine"
-  })
-}
-
-test "it says so if the pages can't be saved" with scenarios {
-  with_tool(() => {
-    write_file("taken", "a file")
-    failed = run_command("--out taken")
-    expect failed.exit_code == 3 and failed.stdout == "" and failed.stderr.contains("taken")
-  })
-}
-
-// The folder has to hold this booklet's pages, and no others with such names.
-fn check_saved(request: Request, saved: CommandResult) {
-  made = Booklet(request)
-  var names = ""
-  for (part, name) in [(Part.puzzles, "puzzles"), (Part.key, "key"), (Part.bonus, "bonus")] {
-    pages = pictures.pages(made, part)
-    for number in 1..=12 {
-      expect read_file("week/{name}-{number}.svg") == pages.get(number - 1)
-      if number <= pages.size { names.add("{name}-{number}.svg\n") }
-    }
-  }
-
-  expect saved == CommandResult { stdout: names }
-}
-
-test "each page is saved under its own name" with scenarios {
-  with_tool(() => {
-    check_saved(Request { seed: 4, count: 26 }, run_command("--seed 4 -n 26 --out week"))
-  })
-}
-
-// Whether every page in the folder is that page of this booklet. Some may be missing.
-fn has_only_pages_of(request: Request) -> Bool {
-  made = Booklet(request)
-  Part.all.all(part => {
-    pages = pictures.pages(made, part)
-    for number in 1..=12 {
-      found = read_file("week/{part.name}-{number}.svg")
-      if found is not none and found != pages.get(number - 1) { return false }
-    }
-
-    true
-  })
-}
-
-test "a save that's stopped or fails mixes no booklets, and running it again mends it"
-    with scenarios {
-  with_tool(() => {
-    expect run_command("--seed 1 -n 26 --out week").exit_code == 0
-    request = Request { seed: 2, count: 2 }
-    first = simulate(() => run_command("--seed 2 -n 2 --out week"))
-    expect has_only_pages_of(request) or has_only_pages_of(Request { seed: 1, count: 26 })
-    if first.exit_code == 0 { check_saved(request, first) }
-    check_saved(request, run_command("--seed 2 -n 2 --out week"))
-    expect files_in_week().size == 3
-  })
-}
-
-test "a file that only looks like a page is left alone" with scenarios {
-  with_tool(() => {
-    expect run_command("--seed 1 -n 26 --out week").exit_code == 0
-    name = each("key-2027.svg", "key-02.svg", "key-2.svg.bak", "my-key-2.svg")
-    write_file("week/{name}", "mine")
-    expect run_command("--seed 2 -n 2 --out week").exit_code == 0
-    expect read_file("week/{name}") == "mine"
-  })
-}
-
-test "a booklet that can't be made leaves the saved one as it was" with scenarios {
-  with_tool(() => {
-    saved = run_command("--seed 1 -n 2 --out week")
-    failed = run_command("--seed 1 -n 5000 --grade easy --out week")
-    expect failed.exit_code == 1 and failed.stdout == ""
-    expect failed.stderr.contains("needed 5000 different easy puzzles")
-    check_saved(Request { seed: 1, count: 2 }, saved)
-  })
-}
-
-test "a booklet that was saved survives a power cut" with scenarios {
-  with_tool(() => {
-    expect run_command("--seed 1 -n 26 --out week").exit_code == 0
-    saved = run_command("--seed 2 -n 2 --out week")
-    power_loss()
-    check_saved(Request { seed: 2, count: 2 }, saved)
-  })
-}
-
-test "somebody's own drawings aren't taken for old pages" with scenarios {
-  with_tool(() => {
-    write_file("week/key-2.svg", "<svg>a door key</svg>")
-    expect run_command("--seed 2 -n 2 --out week").exit_code == 0
-    expect read_file("week/key-2.svg") == "<svg>a door key</svg>"
-  })
-}
-
-test "it won't save a page over somebody's own drawing" with scenarios {
-  with_tool(() => {
-    write_file("week/key-1.svg", "<svg>a door key</svg>")
-    refused = run_command("--seed 2 -n 2 --out week")
-    expect read_file("week/key-1.svg") == "<svg>a door key</svg>"
-    expect refused.exit_code == 3 and refused.stdout == "" and refused.stderr.contains("key-1.svg")
-  })
-}
-
-// Returns the name and contents of every file below the folder.
-fn files_in_week() -> Map<Text, List<u8>> {
-  main_host().edit_disk(disk => {
-    var found = Map<Text, List<u8>>()
-    for path, contents in disk.files {
-      if path.strip_prefix("week/") is some(name) { found[name] = contents }
-    }
-
-    found
-  })
-}
-
-type PageNumber = Int where 1 <= it <= 5
-type Belonging = drawing | empty_file | photo | renamed_page
-
-// Something of the tutor's that has a page's name.
-data Lookalike { part: Part, number: PageNumber, belonging: Belonging }
-
-fn Lookalike.name(self) -> Text { "{@part.name}-{@number}.svg" }
-
-fn Lookalike.contents(self) -> List<u8> {
-  match @belonging {
-    :drawing => copy "<svg><text>Page {@number} of 5</text></svg>".bytes
-    :empty_file => []
-    :photo => [0xff, 0xd8, 0xff]
-    :renamed_page =>
-      copy pictures.pages(Booklet(Request { seed: 3, count: 30 }), :key)[@number % 5].bytes
-  }
-}
-
-test "saving changes no file but a booklet's, and refuses only if another is in the way" (
-  lookalikes: [Lookalike; 2],
-  has_old_booklet: Bool,
-) with scenarios {
-  with_tool(() => {
-    if has_old_booklet {
-      expect run_command("--seed 1 -n 26 --out week").exit_code == 0
-    }
-
-    for file in lookalikes { write_file("week/{file.name()}", file.contents()) }
-    before = files_in_week()
-    saved = run_command("--seed 2 -n 8 --out week")
-    after = files_in_week()
-    for file in lookalikes { expect after.get(file.name()) == before.get(file.name()) }
-
-    made = Booklet(Request { seed: 2, count: 8 })
-    if lookalikes.any(file => file.number <= pictures.pages(made, file.part).size) {
-      expect saved.exit_code == 3 and after == before
-    } else {
-      expect saved.exit_code == 0
-    }
-  })
-}
-
-test "old pages are removed even if one before them was deleted by hand" with scenarios {
-  with_tool(() => {
-    expect run_command("--seed 1 -n 26 --out week").stdout.contains("key-4.svg\n")
-    remove_file("week/key-3.svg")
-    check_saved(Request { seed: 2, count: 2 }, run_command("--seed 2 -n 2 --out week"))
-  })
-}
-
-test "whatever is left of an old booklet, the folder ends up with just the new one" with scenarios {
-  with_tool(() => {
-    expect run_command("--seed 1 -n 26 --out week").exit_code == 0
-    for number in 1..=4 {
-      if each(false, true) {
-        for part in Part.all { remove_file("week/{part.name}-{number}.svg") }
-      }
-    }
-
-    count = each(2, 13)
-    saved = run_command("--seed 2 -n {count} --out week")
-    check_saved(Request { seed: 2, count }, saved)
-    expect Set.of(files_in_week().keys()) == Set.of(saved.stdout.lines().map(name => "{name}"))
-  })
-}
-
-test "a disk that fills up doesn't leave the new sheet with the old key" with scenarios {
-  with_tool(() => {
-    saved = run_command("--seed 1 -n 2 --out week")
-    before = files_in_week()
-    sheet = pictures.pages(Booklet(Request { seed: 2, count: 2 }), :puzzles)[0]
-    main_host().edit_disk(disk => { disk.free_bytes = sheet.size + 100 })
-    expect run_command("--seed 2 -n 2 --out week").exit_code == 3
-    check_saved(Request { seed: 1, count: 2 }, saved)
-    expect files_in_week() == before
-  })
-}
-
-fn set_mode(path: Path, mode: Int) {
-  main_host().run_function(() => file_details.chmod(path, mode) catch e { panic("{e}") })
-}
-
-fn mode_of(path: Path) -> Int? {
-  main_host()
-    .run_function(() => (file_details.metadata(path, false) catch e { panic("{e}") })?.mode)
-}
-
-test "a key that was made private stays private" with scenarios {
-  with_tool(() => {
-    expect run_command("--seed 1 -n 2 --out week").exit_code == 0
-    set_mode("week/key-1.svg", 0o600)
-    check_saved(Request { seed: 2, count: 2 }, run_command("--seed 2 -n 2 --out week"))
-    expect mode_of("week/key-1.svg") == 0o600
-  })
-}
-
-test "a booklet with a page that was made read-only isn't replaced" with scenarios {
-  with_tool(() => {
-    saved = run_command("--seed 1 -n 26 --out week")
-    set_mode("week/key-{each(1, 4)}.svg", 0o444)
-    expect run_command("--seed 2 -n 2 --out week").exit_code == 3
-    check_saved(Request { seed: 1, count: 26 }, saved)
-  })
-}
-
-test "two saves at once leave one booklet, as if they had taken turns" with scenarios {
-  with_tool(() => {
-    if each(false, true) {
-      expect run_command("--seed 1 -n 8 --out week").exit_code == 0
-    }
-
-    check_concurrent("--seed 2 -n 2 --out week", "--seed 3 -n 2 --out week")
-  })
-}
-
-test "it saves on a disk that can't lock or link, as some shared drives can't" with scenarios {
-  with_tool(() => {
-    main_host().edit_disk(disk => {
-      disk.has_flock = false
-      disk.supports_links = false
-      disk.supports_new_renames = false
-      disk.can_sync_folders = false
-    })
-
-    expect run_command("--seed 1 -n 8 --out week").exit_code == 0
-    check_saved(Request { seed: 2, count: 2 }, run_command("--seed 2 -n 2 --out week"))
   })
 }
 
@@ -983,18 +726,6 @@ test "--two keeps one blank, with no message, if the second would have two answe
   })
 }
 
-test "--two saves its booklet over one without it, and the other way round" with scenarios {
-  with_tool(() => {
-    expect run_command("--seed 4 -n 26 --out week").exit_code == 0
-    saved = run_command("--two --seed 4 -n 13 --out week")
-    check_saved(Request { seed: 4, count: 13, wants_two: true }, saved)
-    sheet = read_file("week/puzzles-2.svg") else panic("the sheet is missing")
-    expect sheet.contains(">Fill in the blanks, and write the rule that you used.<")
-    expect sheet.contains(">Made with --seed 4 --count 13 --two<")
-    check_saved(Request { seed: 4, count: 2 }, run_command("--seed 4 -n 2 --out week"))
-  })
-}
-
 test "a second file or grade is refused, and doesn't replace the first" with scenarios {
   with_tool(() => {
     write_file("a.txt", "2, 4, 8 = 16\n")
@@ -1298,37 +1029,5 @@ test "--check reads chapters that were joined with their byte-order marks" with 
 
         """,
     }
-  })
-}
-
-test "--out week/. saves in week" with scenarios {
-  with_tool(() => {
-    write_file("week/notes.txt", "Due Friday\n")
-    saved = run_command("--seed 1 --out week/.")
-    expect saved == CommandResult { stdout: "puzzles-1.svg\nkey-1.svg\nkey-2.svg\nbonus-1.svg\n" }
-    check_saved(Request { seed: 1, count: 12 }, saved)
-    expect read_file("week/notes.txt") == "Due Friday\n"
-  })
-}
-
-test "every spelling of a folder saves the same pages, whether or not it exists" with scenarios {
-  with_tool(() => {
-    if each(false, true) {
-      expect run_command("--seed 1 -n 13 --out week").exit_code == 0
-    }
-
-    folder = "{each("", "./", "././")}week{each("", "/", "/.", "/./", "//.", "/./.")}"
-    check_saved(Request { seed: 2, count: 2 }, run_command("--seed 2 -n 2 --out {folder}"))
-    expect files_in_week().size == 3
-  })
-}
-
-test "two saves take turns though they spell the folder differently" with scenarios {
-  with_tool(() => {
-    if each(false, true) {
-      expect run_command("--seed 1 -n 8 --out week/.").exit_code == 0
-    }
-
-    check_concurrent("--seed 2 -n 2 --out week/.", "--seed 3 -n 2 --out ./week")
   })
 }
