@@ -8,6 +8,12 @@ import ./svg
 
 pub fn with_tool(scene: fn()) { scenarios.run(main, autostart: false, scene) }
 
+// A refusal prints nothing, and its message has to name these things.
+pub fn expect_refusal(refused: CommandResult, exit_code: Int, names: [Str]) {
+  expect refused.exit_code == exit_code and refused.stdout == ""
+  for name in names { expect refused.stderr.contains(name) }
+}
+
 test "prints the puzzles, their key and the bonus page" with scenarios {
   with_tool(() => {
     expect run_command("--seed 1 --count 3") == CommandResult {
@@ -121,10 +127,14 @@ test "the options on the last line make the same booklet again" with scenarios {
 
 test "wrong options are refused" with scenarios {
   with_tool(() => {
-    refused = run_command(
-      each("--count 0", "--count -1 --own mine.txt", "--grade tricky", "--seed x", "extra")
+    (options, culprit) = each(
+      ("--count 0", "--count"),
+      ("--count -1 --own mine.txt", "--count"),
+      ("--grade tricky", "--grade"),
+      ("--seed x", "--seed"),
+      ("extra", "operands"),
     )
-    expect refused.exit_code == 2 and refused.stdout == ""
+    expect_refusal(run_command(options), 2, [culprit])
   })
 }
 
@@ -139,12 +149,6 @@ test "a reader that goes away ends it with 141" with scenarios {
 fn check_file(contents: Str) -> CommandResult {
   write_file("mine.txt", contents)
   run_command("--check mine.txt")
-}
-
-// A refusal prints nothing, and its message has to name these things.
-fn expect_refusal(refused: CommandResult, exit_code: Int, names: [Str]) {
-  expect refused.exit_code == exit_code and refused.stdout == ""
-  for name in names { expect refused.stderr.contains(name) }
 }
 
 test "--check grades fair questions" with scenarios {

@@ -4,7 +4,7 @@ import server/scenarios {
   CommandResult, main_host, read_file, remove_file, run_command, write_file,
 }
 import ../booklet { Booklet, Request }
-import ../main { with_tool }
+import ../main { expect_refusal, with_tool }
 import ../pictures { Part }
 import ./week { check_saved, files_in_week }
 
@@ -91,8 +91,7 @@ test "a booklet that can't be made leaves the saved one as it was" with scenario
   with_tool(() => {
     saved = run_command("--seed 1 -n 2 --out week")
     failed = run_command("--seed 1 -n 5000 --grade easy --out week")
-    expect failed.exit_code == 1 and failed.stdout == ""
-    expect failed.stderr.contains("needed 5000 different easy puzzles")
+    expect_refusal(failed, 1, ["needed 5000 different easy puzzles"])
     check_saved(Request { seed: 1, count: 2 }, saved)
   })
 }
@@ -119,7 +118,7 @@ test "a booklet with a page that was made read-only isn't replaced" with scenari
   with_tool(() => {
     saved = run_command("--seed 1 -n 26 --out week")
     set_mode("week/key-{each(1, 4)}.svg", 0o444)
-    expect run_command("--seed 2 -n 2 --out week").exit_code == 3
+    expect_refusal(run_command("--seed 2 -n 2 --out week"), 3, ["key-"])
     check_saved(Request { seed: 1, count: 26 }, saved)
   })
 }
@@ -147,9 +146,8 @@ test "somebody's own drawings aren't taken for old pages" with scenarios {
 test "it won't save a page over somebody's own drawing" with scenarios {
   with_tool(() => {
     write_file("week/key-1.svg", "<svg>a door key</svg>")
-    refused = run_command("--seed 2 -n 2 --out week")
+    expect_refusal(run_command("--seed 2 -n 2 --out week"), 3, ["key-1.svg"])
     expect read_file("week/key-1.svg") == "<svg>a door key</svg>"
-    expect refused.exit_code == 3 and refused.stdout == "" and refused.stderr.contains("key-1.svg")
   })
 }
 

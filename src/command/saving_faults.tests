@@ -1,15 +1,14 @@
 // --out, when the disk fails, the run is stopped or another run is saving too.
 import server/scenarios { check_concurrent, main_host, power_loss, run_command, write_file }
 import ../booklet { Booklet, Request }
-import ../main { with_tool }
+import ../main { expect_refusal, with_tool }
 import ../pictures
 import ./week { check_saved, files_in_week, has_only_pages_of }
 
 test "it says so if the pages can't be saved" with scenarios {
   with_tool(() => {
     write_file("taken", "a file")
-    failed = run_command("--out taken")
-    expect failed.exit_code == 3 and failed.stdout == "" and failed.stderr.contains("taken")
+    expect_refusal(run_command("--out taken"), 3, ["taken"])
   })
 }
 
@@ -19,7 +18,7 @@ test "a disk that fills up doesn't leave the new sheet with the old key" with sc
     before = files_in_week()
     sheet = pictures.pages(Booklet(Request { seed: 2, count: 2 }), :puzzles)[0]
     main_host().edit_disk(disk => { disk.free_bytes = sheet.size + 100 })
-    expect run_command("--seed 2 -n 2 --out week").exit_code == 3
+    expect_refusal(run_command("--seed 2 -n 2 --out week"), 3, ["the output is incomplete"])
     check_saved(Request { seed: 1, count: 2 }, saved)
     expect files_in_week() == before
   })

@@ -15,16 +15,29 @@ pub fn files_in_week() -> Map<Text, List<u8>> {
   })
 }
 
-// The folder has to hold this booklet's pages, and no others with such names.
-pub fn check_saved(request: Request, saved: CommandResult) {
+// A name that a page could have, with what the folder has there and what a booklet puts there.
+data Slot { name: Text, found: Text?, wanted: Text? }
+
+fn slots_for(request: Request) -> List<Slot> {
   made = Booklet(request)
-  var names = ""
-  for (part, name) in [(Part.puzzles, "puzzles"), (Part.key, "key"), (Part.bonus, "bonus")] {
+  var slots = List<Slot>()
+  for (part, prefix) in [(Part.puzzles, "puzzles"), (Part.key, "key"), (Part.bonus, "bonus")] {
     pages = pictures.pages(made, part)
     for number in 1..=12 {
-      expect read_file("week/{name}-{number}.svg") == pages.get(number - 1)
-      if number <= pages.size { names.add("{name}-{number}.svg\n") }
+      name = "{prefix}-{number}.svg"
+      slots.push(Slot { name, found: read_file("week/{name}"), wanted: pages.get(number - 1) })
     }
+  }
+
+  slots
+}
+
+// The folder has to hold this booklet's pages and no others, and the run has to have listed them.
+pub fn check_saved(request: Request, saved: CommandResult) {
+  var names = ""
+  for slot in slots_for(request) {
+    expect slot.found == slot.wanted
+    if slot.wanted is not none { names.add("{slot.name}\n") }
   }
 
   expect saved == CommandResult { stdout: names }
@@ -32,14 +45,5 @@ pub fn check_saved(request: Request, saved: CommandResult) {
 
 // Whether every page in the folder is that page of this booklet. Some may be missing.
 pub fn has_only_pages_of(request: Request) -> Bool {
-  made = Booklet(request)
-  Part.all.all(part => {
-    pages = pictures.pages(made, part)
-    for number in 1..=12 {
-      found = read_file("week/{part.name}-{number}.svg")
-      if found is not none and found != pages.get(number - 1) { return false }
-    }
-
-    true
-  })
+  slots_for(request).all(slot => slot.found is none or slot.found == slot.wanted)
 }
