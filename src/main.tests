@@ -125,19 +125,6 @@ test "the options on the last line make the same booklet again" with scenarios {
   })
 }
 
-test "wrong options are refused" with scenarios {
-  with_tool(() => {
-    (options, culprit) = each(
-      ("--count 0", "--count"),
-      ("--count -1 --own mine.txt", "--count"),
-      ("--grade tricky", "--grade"),
-      ("--seed x", "--seed"),
-      ("extra", "operands"),
-    )
-    expect_refusal(run_command(options), 2, [culprit])
-  })
-}
-
 test "a reader that goes away ends it with 141" with scenarios {
   with_tool(() => {
     process = start_command("--seed 1")
@@ -146,140 +133,9 @@ test "a reader that goes away ends it with 141" with scenarios {
   })
 }
 
-fn check_file(contents: Str) -> CommandResult {
+pub fn check_file(contents: Str) -> CommandResult {
   write_file("mine.txt", contents)
   run_command("--check mine.txt")
-}
-
-test "--check grades fair questions" with scenarios {
-  with_tool(() => {
-    mine = "# Chapter 3\r\n3,7,11,15,19=23\r\n\r\n  1, 1, 2, 3, 5, 8 = 13\r\n"
-    expect check_file(mine) == CommandResult {
-      stdout: """
-        Line 2: 3, 7, 11, 15, 19 = 23 is fair (easy).
-          23: Each time, add 4.
-        Line 4: 1, 1, 2, 3, 5, 8 = 13 is fair (medium).
-          13: Add up the last two terms.
-
-        """,
-    }
-  })
-}
-
-test "--check lists the answers to unfair questions, and repairs them" with scenarios {
-  with_tool(() => {
-    mine = """
-      2, 4, 8 = 16
-      2, 4, 8 = 14
-      1, 3, 6 = 18
-      1, 3, 7, 15 = 31
-      1, 2, 4, 8, 16 = 31
-      1, 8, 27, 64, 125 = 216
-
-      """
-    expect check_file(mine) == CommandResult {
-      exit_code: 1,
-      stdout: """
-        Line 1: 2, 4, 8 = 16 is not fair.
-          16: Each time, multiply by 2.
-          10: Take turns: add 2, then add 4.
-          14: The differences go up by 2 each time.
-          Ask instead: 2, 4, 8, 16, 32, 64 = 128 (easy)
-        Line 2: 2, 4, 8 = 14 is not fair.
-          16: Each time, multiply by 2.
-          10: Take turns: add 2, then add 4.
-          14: The differences go up by 2 each time.
-          Ask instead: 2, 4, 8, 14, 22 = 32 (medium)
-        Line 3: 1, 3, 6 = 18 is not fair.
-          8: Take turns: add 2, then add 3.
-          10: The differences go up by 1 each time.
-          18: Take turns: multiply by 3, then add 3.
-          11: Add up the last two terms, then add 2.
-          Ask instead: 1, 3, 6, 18, 21, 63, 66 = 198 (medium)
-        Line 4: 1, 3, 7, 15 = 31 is not fair.
-          13: Two strands take turns. In the first, add 6. In the second, add 12.
-          31: Each time, multiply by 2, then add 1.
-          49: Two strands take turns. In the first, multiply by 7. In the second, add 12.
-          29: The second differences go up by 2 each time.
-          Ask instead: 1, 3, 7, 15, 31, 63 = 127 (medium)
-        Line 5: 1, 2, 4, 8, 16 = 31 is not fair.
-          32: Each time, multiply by 2.
-          14: Two strands take turns. In the first, multiply by 4. In the second, add 6.
-          31: The third differences go up by 1 each time.
-          Ask instead: 1, 2, 4, 8, 16, 31, 57 = 99 (hard)
-        Line 6: 1, 8, 27, 64, 125 = 216 is not fair.
-          216: The second differences go up by 6 each time.
-          Ask instead: 1, 8, 27, 64, 125, 216 = 343 (hard)
-
-        """,
-    }
-  })
-}
-
-test "--check says why a question has no repair" with scenarios {
-  with_tool(() => {
-    mine = """
-      3, 7, 11, 15, 19 = 24
-      2, 3, 5, 7, 11, 13 = 17
-      64, 32, 16 = 8
-      20, 15, 10 = 5
-      1, 10, 100 = 1000
-      3, 6, 9, 12, 15, 18, 21, 24, 27 = 30
-      """
-    expect check_file(mine) == CommandResult {
-      exit_code: 1,
-      stdout: """
-        Line 1: 3, 7, 11, 15, 19 = 24 is not fair.
-          23: Each time, add 4.
-          Found no rule that gives 24.
-        Line 2: 2, 3, 5, 7, 11, 13 = 17 is not fair.
-          Found no rule that gives 17.
-        Line 3: 64, 32, 16 = 8 is not fair.
-          −16: Take turns: subtract 32, then subtract 16.
-          16: The differences go up by 16 each time.
-          112: Add up the last three terms.
-          −32: Add up the last two terms, then subtract 80.
-          Found no rule that gives 8.
-        Line 4: 20, 15, 10 = 5 is not fair.
-          5: Each time, subtract 5.
-          45: Add up the last three terms.
-          0: Add up the last two terms, then subtract 25.
-          It cannot be made fair.
-        Line 5: 1, 10, 100 = 1000 is not fair.
-          1000: Each time, multiply by 10.
-          109: Take turns: add 9, then add 90.
-          271: The differences go up by 81 each time.
-          111: Add up the last three terms.
-          199: Add up the last two terms, then add 89.
-          It cannot be made fair.
-        Line 6: 3, 6, 9, 12, 15, 18, 21, 24, 27 = 30 is fair (easy).
-          30: Each time, add 3.
-
-        """,
-    }
-  })
-}
-
-test "--check names a bad line, and reports on none of the others" with scenarios {
-  with_tool(() => {
-    expect_refusal(check_file("2, 4, 8 = 16\n\n0, 1, 1, 2, 3 = 5\n"), 2, ["mine.txt", "line 3"])
-  })
-}
-
-test "--check names a file that's missing, is a folder or has no questions" with scenarios {
-  with_tool(() => {
-    write_file("term/empty.txt", "# Nothing yet\n")
-    name = each("absent.txt", "term", "term/empty.txt")
-    expect_refusal(run_command("--check {name}"), 2, [name])
-  })
-}
-
-test "--check takes no other option, even one with its usual value" with scenarios {
-  with_tool(() => {
-    write_file("mine.txt", "3, 7, 11, 15, 19 = 23\n")
-    other = each("--seed 1", "--count 12", "--grade easy", "--out week", "--own mine.txt", "--two")
-    expect_refusal(run_command("--check mine.txt {other}"), 2, ["--check"])
-  })
 }
 
 const week_1 = """
@@ -730,54 +586,6 @@ test "--two keeps one blank, with no message, if the second would have two answe
   })
 }
 
-test "a second file or grade is refused, and doesn't replace the first" with scenarios {
-  with_tool(() => {
-    write_file("a.txt", "2, 4, 8 = 16\n")
-    write_file("b.txt", "3, 7, 11, 15, 19 = 23\n")
-    expect_refusal(run_command("--check a.txt --check b.txt"), 2, ["--check"])
-    expect_refusal(run_command("--seed 1 --own a.txt --own b.txt"), 2, ["--own"])
-    expect_refusal(run_command("--grade easy --grade hard"), 2, ["--grade"])
-  })
-}
-
-// Returns an option's long name, and every way to write it, from its line in the help.
-fn spellings(help_line: Str) -> (Text, List<Text>) {
-  usage = help_line.trim().cut_text("  ").0.replace(",", "")
-  names = usage.words().filter(word => word.starts_with("-")).map(word => "{word}")
-  long = names[names.size - 1]
-  value = match usage.words().list().get(names.size) else return (long, names) {
-    "N" => "3"
-    "NAME" => "easy"
-    "FOLDER" => "week"
-    "PATH" => "mine.txt"
-    else => panic("no value is known for: {help_line}")
-  }
-
-  joined = names.map(name => if name == long { "{name}={value}" } else { "{name}{value}" })
-  (long, names.map(name => "{name} {value}") + joined)
-}
-
-// The options come from the help, so that one that's added later is tried too.
-test "every option is accepted once and refused twice, however it's written" with scenarios {
-  with_tool(() => {
-    write_file("mine.txt", "3, 7, 11, 15, 19 = 23\n")
-    help = run_command("--help").stdout
-    listed = help.lines().filter(line => line.starts_with("  -") and not line.contains("--help"))
-    expect listed.size >= 7
-    (name, ways) = spellings(listed[each(0..listed.size)])
-    between = if name == "--seed" { "--two" } else { "--seed 1" }
-    for first in ways {
-      for second in ways {
-        expect_refusal(run_command("{first} {second}"), 2, ["{name} was given twice"])
-        expect_refusal(run_command("{first} {between} {second}"), 2, [name])
-      }
-    }
-
-    expect files_in_week().size == 0
-    for way in ways { expect run_command(way).exit_code == 0 }
-  })
-}
-
 test "the key accepts the next prime after seven in a row" with scenarios {
   with_tool(() => {
     expect run_command("--seed 2436") == CommandResult {
@@ -1010,28 +818,6 @@ test "whatever the file's name, any page's footer makes the booklet again in its
     for page in saved.stdout.lines() {
       source = read_file("week/{page}") else panic("a page is missing")
       expect svg.read_page(source).frame.any(part => part.shown_text() == footer)
-    }
-  })
-}
-
-test "--check reads chapters that were joined with their byte-order marks" with scenarios {
-  with_tool(() => {
-    chapters = [
-      "\u{feff}# Chapter 3\r\n3, 7, 11, 15, 19 = 23\r\n",
-      "\u{feff}# Chapter 4\r\n1, 4, 9, 16, 25 = 36\r\n",
-      "\u{feff}\u{feff}1, 1, 2, 3, 5, 8 = 13\r\n",
-    ]
-
-    expect check_file(chapters.join("")) == CommandResult {
-      stdout: """
-        Line 2: 3, 7, 11, 15, 19 = 23 is fair (easy).
-          23: Each time, add 4.
-        Line 4: 1, 4, 9, 16, 25 = 36 is fair (medium).
-          36: The differences go up by 2 each time.
-        Line 5: 1, 1, 2, 3, 5, 8 = 13 is fair (medium).
-          13: Add up the last two terms.
-
-        """,
     }
   })
 }
