@@ -3,6 +3,8 @@ import codec
 import sha256
 import shlex
 import server/scenarios { CommandResult, read_file, run_command, start_command, write_file }
+import ./command/bonus_pages
+import ./command/layout { Parts, fill_in_the_blanks, printed }
 import ./command/week { check_saved, files_in_week }
 import ./svg
 
@@ -61,47 +63,22 @@ test "prints the puzzles, their key and the bonus page" with scenarios {
 
 test "the key rules out only what a pupil might try" with scenarios {
   with_tool(() => {
-    expect run_command("--seed 2 --count 3") == CommandResult {
-      stdout: """
-        WHAT COMES NEXT
-        Write the next number, and the rule that you used.
-
+    expect run_command("--seed 2 --count 3") == printed(Parts {
+      sheet: """
           1. easy    8, 16, 32, 64, 128, 256, __
           2. medium  8, 8, 16, 48, 192, 960, __
           3. hard    3, 8, 16, 32, 63, 118, 208, __
-
-        KEY
-
+        """,
+      key: """
           1. 512   Each time, multiply by 2.
                    Ruled out: “Two strands take turns. In the first, multiply by 4. In the second, add 48.” Term 6 would be 112.
           2. 5760  Multiply by 1, then by 2, then by 3, and so on.
                    Ruled out: “Add up the last two terms.” Term 4 would be 24.
           3. 346   The third differences go up by 2 each time.
-
-        BONUS: PATTERNS THAT BREAK
-        Each of these keeps to a simple rule for long enough to fool you.
-
-          5, 8, 13, 21, 34, 55, 88
-             It looks like this: Add up the last two terms.
-             That works for 6 terms. But the next is 88, not 89!
-             The real rule: The third differences go up by 1 each time.
-          1, 1, 2, 6, 24, 76, 191
-             It looks like this: Multiply by 1, then by 2, then by 3, and so on.
-             That works for 5 terms. But the next is 76, not 120!
-             The real rule: The third differences go up by 9 each time.
-          9, 18, 27, 36, 45, 72, 63, 144
-             It looks like this: Each time, add 9.
-             That works for 5 terms. But the next is 72, not 54!
-             The real rule: Two strands take turns. In the first, add 18. In the second, multiply by 2.
-          2, 4, 8, 16, 32, 28, 128, 40
-             It looks like this: Each time, multiply by 2.
-             That works for 5 terms. But the next is 28, not 64!
-             The real rule: Two strands take turns. In the first, multiply by 4. In the second, add 12.
-
-        Made with --seed 2 --count 3
-
         """,
-    }
+      bonus: bonus_pages.seed_2,
+      options: "--seed 2 --count 3",
+    })
   })
 }
 
@@ -149,50 +126,25 @@ const week_1 = """
 test "--own prints the tutor's questions, and names the line that it repaired" with scenarios {
   with_tool(() => {
     write_file("term/week-1.txt", week_1)
-    expect run_command("--own term/week-1.txt --seed 7 --count 0") == CommandResult {
+    expect run_command("--own term/week-1.txt --seed 7 --count 0") == printed(Parts {
       stderr: "what-comes-next: line 2 isn't fair, so the booklet asks instead: 1, 3, 7, 15, 31, 63 = 127\n",
-      stdout: """
-        WHAT COMES NEXT
-        Write the next number, and the rule that you used.
-
+      sheet: """
           1. easy    100, 90, 80, 70, 60, __
           2. medium  1, 3, 7, 15, 31, 63, __
           3. medium  1, 1, 2, 3, 5, 8, __
           4. hard    1, 2, 4, 7, 13, 24, __
-
-        KEY
-
+        """,
+      key: """
           1. 50    Each time, subtract 10.
           2. 127   Each time, multiply by 2, then add 1.
           3. 13    Add up the last two terms.
                    Ruled out: “Multiply by 1, then by 2, then by 3, and so on.” Term 4 would be 6.
           4. 44    Add up the last three terms.
                    Ruled out: “The differences go up by 1 each time.” Term 5 would be 11.
-
-        BONUS: PATTERNS THAT BREAK
-        Each of these keeps to a simple rule for long enough to fool you.
-
-          8, 11, 19, 30, 49, 88, 166
-             It looks like this: Add up the last two terms.
-             That works for 5 terms. But the next is 88, not 79!
-             The real rule: The third differences go up by 7 each time.
-          2, 4, 8, 16, 32, 28, 128, 40
-             It looks like this: Each time, multiply by 2.
-             That works for 5 terms. But the next is 28, not 64!
-             The real rule: Two strands take turns. In the first, multiply by 4. In the second, add 12.
-          5, 10, 15, 20, 25, 40, 35, 80
-             It looks like this: Each time, add 5.
-             That works for 5 terms. But the next is 40, not 30!
-             The real rule: Two strands take turns. In the first, add 10. In the second, multiply by 2.
-          1, 1, 2, 6, 24, 76, 191
-             It looks like this: Multiply by 1, then by 2, then by 3, and so on.
-             That works for 5 terms. But the next is 76, not 120!
-             The real rule: The third differences go up by 9 each time.
-
-        Made with --seed 7 --count 0 --own week-1.txt
-
         """,
-    }
+      bonus: bonus_pages.seed_7,
+      options: "--seed 7 --count 0 --own week-1.txt",
+    })
   })
 }
 
@@ -256,66 +208,39 @@ test "without --two, every byte that's printed or saved is as it was" with scena
 
 test "--two asks for two numbers, and gives both in the key" with scenarios {
   with_tool(() => {
-    expect run_command("--seed 2 --count 3 --two") == CommandResult {
-      stdout: """
-        WHAT COMES NEXT
-        Fill in the blanks, and write the rule that you used.
-
+    expect run_command("--seed 2 --count 3 --two") == printed(Parts {
+      instruction: fill_in_the_blanks,
+      sheet: """
           1. easy    8, 16, 32, 64, 128, 256, __, __
           2. medium  8, 8, 16, 48, 192, 960, __
           3. hard    3, 8, 16, 32, 63, 118, 208, __, __
-
-        KEY
-
+        """,
+      key: """
           1. 512, 1024   Each time, multiply by 2.
                          Ruled out: “Two strands take turns. In the first, multiply by 4. In the second, add 48.” Term 6 would be 112.
           2. 5760        Multiply by 1, then by 2, then by 3, and so on.
                          Ruled out: “Add up the last two terms.” Term 4 would be 24.
           3. 346, 547    The third differences go up by 2 each time.
-
-        BONUS: PATTERNS THAT BREAK
-        Each of these keeps to a simple rule for long enough to fool you.
-
-          5, 8, 13, 21, 34, 55, 88
-             It looks like this: Add up the last two terms.
-             That works for 6 terms. But the next is 88, not 89!
-             The real rule: The third differences go up by 1 each time.
-          1, 1, 2, 6, 24, 76, 191
-             It looks like this: Multiply by 1, then by 2, then by 3, and so on.
-             That works for 5 terms. But the next is 76, not 120!
-             The real rule: The third differences go up by 9 each time.
-          9, 18, 27, 36, 45, 72, 63, 144
-             It looks like this: Each time, add 9.
-             That works for 5 terms. But the next is 72, not 54!
-             The real rule: Two strands take turns. In the first, add 18. In the second, multiply by 2.
-          2, 4, 8, 16, 32, 28, 128, 40
-             It looks like this: Each time, multiply by 2.
-             That works for 5 terms. But the next is 28, not 64!
-             The real rule: Two strands take turns. In the first, multiply by 4. In the second, add 12.
-
-        Made with --seed 2 --count 3 --two
-
         """,
-    }
+      bonus: bonus_pages.seed_2,
+      options: "--seed 2 --count 3 --two",
+    })
   })
 }
 
 test "--two goes after the grade in the footer" with scenarios {
   with_tool(() => {
-    expect run_command("--two --grade medium --seed 11 --count 6") == CommandResult {
-      stdout: """
-        WHAT COMES NEXT
-        Fill in the blanks, and write the rule that you used.
-
+    expect run_command("--two --grade medium --seed 11 --count 6") == printed(Parts {
+      instruction: fill_in_the_blanks,
+      sheet: """
           1. medium  6, 12, 36, 42, 126, 132, 396, __, __
           2. medium  4, 5, 13, 15, 22, 25, 31, 35, __, __
           3. medium  4, 7, 11, 18, 29, 47, __, __
           4. medium  8, 10, 14, 22, 38, 70, __, __
           5. medium  4, 9, 17, 28, 42, __, __
           6. medium  6, 6, 12, 36, 144, 720, __
-
-        KEY
-
+        """,
+      key: """
           1. 402, 1206   Take turns: add 6, then multiply by 3.
                          Ruled out: “Take turns: add 6, then add 24.” Term 5 would be 66.
           2. 40, 45      Two strands take turns. In the first, add 9. In the second, add 10.
@@ -325,31 +250,10 @@ test "--two goes after the grade in the footer" with scenarios {
           5. 59, 79      The differences go up by 3 each time.
           6. 4320        Multiply by 1, then by 2, then by 3, and so on.
                          Ruled out: “Add up the last two terms.” Term 4 would be 18.
-
-        BONUS: PATTERNS THAT BREAK
-        Each of these keeps to a simple rule for long enough to fool you.
-
-          3, 6, 12, 24, 48, 42, 192, 60
-             It looks like this: Each time, multiply by 2.
-             That works for 5 terms. But the next is 42, not 96!
-             The real rule: Two strands take turns. In the first, multiply by 4. In the second, add 18.
-          6, 7, 13, 20, 33, 66, 142
-             It looks like this: Add up the last two terms.
-             That works for 5 terms. But the next is 66, not 53!
-             The real rule: The third differences go up by 9 each time.
-          5, 10, 15, 20, 25, 40, 35, 80
-             It looks like this: Each time, add 5.
-             That works for 5 terms. But the next is 40, not 30!
-             The real rule: Two strands take turns. In the first, add 10. In the second, multiply by 2.
-          1, 1, 2, 6, 24, 76, 191
-             It looks like this: Multiply by 1, then by 2, then by 3, and so on.
-             That works for 5 terms. But the next is 76, not 120!
-             The real rule: The third differences go up by 9 each time.
-
-        Made with --seed 11 --count 6 --grade medium --two
-
         """,
-    }
+      bonus: bonus_pages.seed_11,
+      options: "--seed 11 --count 6 --grade medium --two",
+    })
   })
 }
 
@@ -363,47 +267,23 @@ test "--two keeps one blank if the second number would be outside 1 to 9999" wit
 
       """
     write_file("mine.txt", mine)
-    expect run_command("--own mine.txt --two --seed 7 --count 0") == CommandResult {
-      stdout: """
-        WHAT COMES NEXT
-        Fill in the blanks, and write the rule that you used.
-
+    expect run_command("--own mine.txt --two --seed 7 --count 0") == printed(Parts {
+      instruction: fill_in_the_blanks,
+      sheet: """
           1. easy    43, 36, 29, 22, 15, __, __
           2. easy    66, 55, 44, 33, 22, __
           3. easy    9939, 9949, 9959, 9969, 9979, __, __
           4. easy    9400, 9500, 9600, 9700, 9800, __
-
-        KEY
-
+        """,
+      key: """
           1. 8, 1        Each time, subtract 7.
           2. 11          Each time, subtract 11.
           3. 9989, 9999  Each time, add 10.
           4. 9900        Each time, add 100.
-
-        BONUS: PATTERNS THAT BREAK
-        Each of these keeps to a simple rule for long enough to fool you.
-
-          8, 11, 19, 30, 49, 88, 166
-             It looks like this: Add up the last two terms.
-             That works for 5 terms. But the next is 88, not 79!
-             The real rule: The third differences go up by 7 each time.
-          2, 4, 8, 16, 32, 28, 128, 40
-             It looks like this: Each time, multiply by 2.
-             That works for 5 terms. But the next is 28, not 64!
-             The real rule: Two strands take turns. In the first, multiply by 4. In the second, add 12.
-          5, 10, 15, 20, 25, 40, 35, 80
-             It looks like this: Each time, add 5.
-             That works for 5 terms. But the next is 40, not 30!
-             The real rule: Two strands take turns. In the first, add 10. In the second, multiply by 2.
-          1, 1, 2, 6, 24, 76, 191
-             It looks like this: Multiply by 1, then by 2, then by 3, and so on.
-             That works for 5 terms. But the next is 76, not 120!
-             The real rule: The third differences go up by 9 each time.
-
-        Made with --seed 7 --count 0 --two --own mine.txt
-
         """,
-    }
+      bonus: bonus_pages.seed_7,
+      options: "--seed 7 --count 0 --two --own mine.txt",
+    })
   })
 }
 
@@ -418,48 +298,24 @@ test "--two keeps one blank after nine terms, and its second numbers clash with 
 
       """
     write_file("mine.txt", mine)
-    expect run_command("--own mine.txt --two --seed 7 --count 0") == CommandResult {
-      stdout: """
-        WHAT COMES NEXT
-        Fill in the blanks, and write the rule that you used.
-
+    expect run_command("--own mine.txt --two --seed 7 --count 0") == printed(Parts {
+      instruction: fill_in_the_blanks,
+      sheet: """
           1. easy    3, 6, 9, 12, 15, 18, 21, 24, 27, __
           2. easy    3, 7, 11, 15, 19, __, __
           3. easy    15, 19, 23, 27, 31, __, __
           4. medium  2, 20, 4, 18, 6, 16, 8, 14, __, __
-
-        KEY
-
+        """,
+      key: """
           1. 30          Each time, add 3.
                          Ruled out: “Two strands take turns. In the first, add 6. In the second, multiply by 2.” Term 6 would be 24.
           2. 23, 27      Each time, add 4.
           3. 35, 39      Each time, add 4.
           4. 10, 12      Two strands take turns. In the first, add 2. In the second, subtract 2.
-
-        BONUS: PATTERNS THAT BREAK
-        Each of these keeps to a simple rule for long enough to fool you.
-
-          8, 11, 19, 30, 49, 88, 166
-             It looks like this: Add up the last two terms.
-             That works for 5 terms. But the next is 88, not 79!
-             The real rule: The third differences go up by 7 each time.
-          2, 4, 8, 16, 32, 28, 128, 40
-             It looks like this: Each time, multiply by 2.
-             That works for 5 terms. But the next is 28, not 64!
-             The real rule: Two strands take turns. In the first, multiply by 4. In the second, add 12.
-          5, 10, 15, 20, 25, 40, 35, 80
-             It looks like this: Each time, add 5.
-             That works for 5 terms. But the next is 40, not 30!
-             The real rule: Two strands take turns. In the first, add 10. In the second, multiply by 2.
-          1, 1, 2, 6, 24, 76, 191
-             It looks like this: Multiply by 1, then by 2, then by 3, and so on.
-             That works for 5 terms. But the next is 76, not 120!
-             The real rule: The third differences go up by 9 each time.
-
-        Made with --seed 7 --count 0 --two --own mine.txt
-
         """,
-    }
+      bonus: bonus_pages.seed_7,
+      options: "--seed 7 --count 0 --two --own mine.txt",
+    })
   })
 }
 
@@ -472,69 +328,41 @@ test "--two leaves repairs and their messages as they are" with scenarios {
 
       """
     write_file("mine.txt", mine)
-    expect run_command("--own mine.txt --seed 5 --count 2 --grade hard --two") == CommandResult {
+    expect run_command("--own mine.txt --seed 5 --count 2 --grade hard --two") == printed(Parts {
       stderr: "what-comes-next: line 2 isn't fair, so the booklet asks instead: 1, 3, 7, 15, 31, 63 = 127\n",
-      stdout: """
-        WHAT COMES NEXT
-        Fill in the blanks, and write the rule that you used.
-
+      instruction: fill_in_the_blanks,
+      sheet: """
           1. medium  1, 3, 7, 15, 31, 63, __, __
           2. hard    1, 2, 4, 7, 13, 24, __, __
           3. hard    4, 7, 15, 29, 59, 117, __, __
           4. hard    6, 10, 12, 18, 24, 26, 48, 34, __, __
-
-        KEY
-
+        """,
+      key: """
           1. 127, 255    Each time, multiply by 2, then add 1.
           2. 44, 81      Add up the last three terms.
                          Ruled out: “The differences go up by 1 each time.” Term 5 would be 11.
           3. 235, 469    Add the last term to twice the one before it.
           4. 96, 42      Two strands take turns. In the first, multiply by 2. In the second, add 8.
                          Ruled out: “Add up the last two terms, then subtract 4.” Term 5 would be 26.
-
-        BONUS: PATTERNS THAT BREAK
-        Each of these keeps to a simple rule for long enough to fool you.
-
-          2, 3, 6, 11, 20, 37, 68, 121
-             It looks like this: Add up the last three terms.
-             That works for 7 terms. But the next is 121, not 125!
-             The real rule: The third differences go up by 2 each time.
-          5, 10, 15, 25, 40, 55, 60
-             It looks like this: Add up the last two terms.
-             That works for 5 terms. But the next is 55, not 65!
-             The real rule: The third differences go down by 5 each time.
-          1, 2, 4, 8, 16, 14, 64, 20
-             It looks like this: Each time, multiply by 2.
-             That works for 5 terms. But the next is 14, not 32!
-             The real rule: Two strands take turns. In the first, multiply by 4. In the second, add 6.
-          8, 16, 24, 32, 40, 64, 56, 128
-             It looks like this: Each time, add 8.
-             That works for 5 terms. But the next is 64, not 48!
-             The real rule: Two strands take turns. In the first, add 16. In the second, multiply by 2.
-
-        Made with --seed 5 --count 2 --grade hard --two --own mine.txt
-
         """,
-    }
+      bonus: bonus_pages.seed_5,
+      options: "--seed 5 --count 2 --grade hard --two --own mine.txt",
+    })
   })
 }
 
 test "without --two, the same puzzles have one blank each" with scenarios {
   with_tool(() => {
-    expect run_command("--grade medium --seed 11 --count 6") == CommandResult {
-      stdout: """
-        WHAT COMES NEXT
-        Write the next number, and the rule that you used.
-
+    expect run_command("--grade medium --seed 11 --count 6") == printed(Parts {
+      sheet: """
           1. medium  6, 12, 36, 42, 126, 132, 396, __
           2. medium  4, 5, 13, 15, 22, 25, 31, 35, __
           3. medium  4, 7, 11, 18, 29, 47, __
           4. medium  8, 10, 14, 22, 38, 70, __
           5. medium  4, 9, 17, 28, 42, __
           6. medium  6, 6, 12, 36, 144, 720, __
-
-        KEY
-
+        """,
+      key: """
           1. 402   Take turns: add 6, then multiply by 3.
                    Ruled out: “Take turns: add 6, then add 24.” Term 5 would be 66.
           2. 40    Two strands take turns. In the first, add 9. In the second, add 10.
@@ -544,31 +372,10 @@ test "without --two, the same puzzles have one blank each" with scenarios {
           5. 59    The differences go up by 3 each time.
           6. 4320  Multiply by 1, then by 2, then by 3, and so on.
                    Ruled out: “Add up the last two terms.” Term 4 would be 18.
-
-        BONUS: PATTERNS THAT BREAK
-        Each of these keeps to a simple rule for long enough to fool you.
-
-          3, 6, 12, 24, 48, 42, 192, 60
-             It looks like this: Each time, multiply by 2.
-             That works for 5 terms. But the next is 42, not 96!
-             The real rule: Two strands take turns. In the first, multiply by 4. In the second, add 18.
-          6, 7, 13, 20, 33, 66, 142
-             It looks like this: Add up the last two terms.
-             That works for 5 terms. But the next is 66, not 53!
-             The real rule: The third differences go up by 9 each time.
-          5, 10, 15, 20, 25, 40, 35, 80
-             It looks like this: Each time, add 5.
-             That works for 5 terms. But the next is 40, not 30!
-             The real rule: Two strands take turns. In the first, add 10. In the second, multiply by 2.
-          1, 1, 2, 6, 24, 76, 191
-             It looks like this: Multiply by 1, then by 2, then by 3, and so on.
-             That works for 5 terms. But the next is 76, not 120!
-             The real rule: The third differences go up by 9 each time.
-
-        Made with --seed 11 --count 6 --grade medium
-
         """,
-    }
+      bonus: bonus_pages.seed_11,
+      options: "--seed 11 --count 6 --grade medium",
+    })
   })
 }
 
@@ -588,11 +395,8 @@ test "--two keeps one blank, with no message, if the second would have two answe
 
 test "the key accepts the next prime after seven in a row" with scenarios {
   with_tool(() => {
-    expect run_command("--seed 2436") == CommandResult {
-      stdout: """
-        WHAT COMES NEXT
-        Write the next number, and the rule that you used.
-
+    expect run_command("--seed 2436") == printed(Parts {
+      sheet: """
           1. easy    1, 3, 9, 27, 81, 243, __
           2. easy    5, 7, 11, 13, 17, 19, 23, __
           3. easy    10, 19, 28, 37, 46, __
@@ -605,9 +409,8 @@ test "the key accepts the next prime after seven in a row" with scenarios {
          10. hard    4, 9, 22, 53, 128, 309, __
          11. hard    4, 10, 19, 36, 69, 129, 230, __
          12. hard    5, 8, 16, 30, 51, 80, __
-
-        KEY
-
+        """,
+      key: """
           1. 729   Each time, multiply by 3.
                    Ruled out: “Two strands take turns. In the first, multiply by 9. In the second, add 24.” Term 6 would be 51.
           2. 25    Take turns: add 2, then add 4.
@@ -624,31 +427,10 @@ test "the key accepts the next prime after seven in a row" with scenarios {
          10. 746   Add twice the last term to the one before it.
          11. 389   The third differences go up by 3 each time.
          12. 118   The second differences go up by 1 each time.
-
-        BONUS: PATTERNS THAT BREAK
-        Each of these keeps to a simple rule for long enough to fool you.
-
-          2, 3, 6, 11, 20, 37, 68, 121
-             It looks like this: Add up the last three terms.
-             That works for 7 terms. But the next is 121, not 125!
-             The real rule: The third differences go up by 2 each time.
-          2, 1, 3, 4, 7, 22, 66
-             It looks like this: Add up the last two terms.
-             That works for 5 terms. But the next is 22, not 11!
-             The real rule: The third differences go up by 7 each time.
-          3, 6, 12, 24, 48, 42, 192, 60
-             It looks like this: Each time, multiply by 2.
-             That works for 5 terms. But the next is 42, not 96!
-             The real rule: Two strands take turns. In the first, multiply by 4. In the second, add 18.
-          3, 9, 18, 33, 57, 93
-             It looks like this: Add up the last two terms, then add 6.
-             That works for 5 terms. But the next is 93, not 96!
-             The real rule: The second differences go up by 3 each time.
-
-        Made with --seed 2436 --count 12
-
         """,
-    }
+      bonus: bonus_pages.seed_2436,
+      options: "--seed 2436 --count 12",
+    })
   })
 }
 
@@ -696,92 +478,43 @@ test "the footer quotes a name with a space and an apostrophe" with scenarios {
 
       """
     write_file("term/Ann's week.txt", mine)
-    expect run_command(`--own "term/Ann's week.txt" --seed 7 --count 0 --two`) == CommandResult {
-      stdout: """
-        WHAT COMES NEXT
-        Fill in the blanks, and write the rule that you used.
-
+    expect run_command(`--own "term/Ann's week.txt" --seed 7 --count 0 --two`) == printed(Parts {
+      instruction: fill_in_the_blanks,
+      sheet: """
           1. easy    5, 7, 11, 13, 17, 19, 23, __, __
           2. medium  2903, 2909, 2917, 2927, 2939, __, __
           3. medium  5, 8, 13, 21, 34, __
-
-        KEY
-
+        """,
+      key: """
           1. 25, 29      Take turns: add 2, then add 4.
                          Also accept 29, 31: These are the primes, in order.
           2. 2953, 2969  The differences go up by 2 each time.
                          Also accept 2953, 2957: These are the primes, in order.
           3. 55          Add up the last two terms.
-
-        BONUS: PATTERNS THAT BREAK
-        Each of these keeps to a simple rule for long enough to fool you.
-
-          8, 11, 19, 30, 49, 88, 166
-             It looks like this: Add up the last two terms.
-             That works for 5 terms. But the next is 88, not 79!
-             The real rule: The third differences go up by 7 each time.
-          2, 4, 8, 16, 32, 28, 128, 40
-             It looks like this: Each time, multiply by 2.
-             That works for 5 terms. But the next is 28, not 64!
-             The real rule: Two strands take turns. In the first, multiply by 4. In the second, add 12.
-          5, 10, 15, 20, 25, 40, 35, 80
-             It looks like this: Each time, add 5.
-             That works for 5 terms. But the next is 40, not 30!
-             The real rule: Two strands take turns. In the first, add 10. In the second, multiply by 2.
-          1, 1, 2, 6, 24, 76, 191
-             It looks like this: Multiply by 1, then by 2, then by 3, and so on.
-             That works for 5 terms. But the next is 76, not 120!
-             The real rule: The third differences go up by 9 each time.
-
-        Made with --seed 7 --count 0 --two --own 'Ann'\\''s week.txt'
-
         """,
-    }
+      bonus: bonus_pages.seed_7,
+      options: "--seed 7 --count 0 --two --own 'Ann'\\''s week.txt'",
+    })
   })
 }
 
 test "the footer puts ./ before a name that begins with a dash" with scenarios {
   with_tool(() => {
     write_file("-x.txt", "2903, 2909, 2917, 2927, 2939 = 2953\n347, 349, 353, 359, 367 = 377\n")
-    expect run_command("--own ./-x.txt --seed 7 --count 0") == CommandResult {
-      stdout: """
-        WHAT COMES NEXT
-        Write the next number, and the rule that you used.
-
+    expect run_command("--own ./-x.txt --seed 7 --count 0") == printed(Parts {
+      sheet: """
           1. medium  2903, 2909, 2917, 2927, 2939, __
           2. medium  347, 349, 353, 359, 367, __
-
-        KEY
-
+        """,
+      key: """
           1. 2953  The differences go up by 2 each time.
           2. 377   The differences go up by 2 each time.
                    Also accept 373: These are the primes, in order.
                    Ruled out: “Add up the last two terms, then subtract 343.” Term 5 would be 369.
-
-        BONUS: PATTERNS THAT BREAK
-        Each of these keeps to a simple rule for long enough to fool you.
-
-          8, 11, 19, 30, 49, 88, 166
-             It looks like this: Add up the last two terms.
-             That works for 5 terms. But the next is 88, not 79!
-             The real rule: The third differences go up by 7 each time.
-          2, 4, 8, 16, 32, 28, 128, 40
-             It looks like this: Each time, multiply by 2.
-             That works for 5 terms. But the next is 28, not 64!
-             The real rule: Two strands take turns. In the first, multiply by 4. In the second, add 12.
-          5, 10, 15, 20, 25, 40, 35, 80
-             It looks like this: Each time, add 5.
-             That works for 5 terms. But the next is 40, not 30!
-             The real rule: Two strands take turns. In the first, add 10. In the second, multiply by 2.
-          1, 1, 2, 6, 24, 76, 191
-             It looks like this: Multiply by 1, then by 2, then by 3, and so on.
-             That works for 5 terms. But the next is 76, not 120!
-             The real rule: The third differences go up by 9 each time.
-
-        Made with --seed 7 --count 0 --own ./-x.txt
-
         """,
-    }
+      bonus: bonus_pages.seed_7,
+      options: "--seed 7 --count 0 --own ./-x.txt",
+    })
   })
 }
 
