@@ -54,9 +54,10 @@ fn check_text(made: Booklet) {
       rival_line = key_lines.pop() else panic("the key ends early")
       expect rival_line.contains("“{describe(rival.rule)}”")
       reader.check_rival(shown, rival_line.trim())
-      if made.request.wants_two {
-        expect rival_line.find_bytes("Ruled out") == key_line.find_bytes(rule)
-      }
+
+      // It's under the rule, but one column short of it from puzzle 1000 on without --two.
+      short = if at + 1 >= 1_000 and not made.request.wants_two { 1 } else { 0 }
+      expect rival_line.starts_with("{" ".repeat(key_line.size - rule.size - short)}Ruled out")
     }
   }
 

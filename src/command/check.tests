@@ -111,6 +111,45 @@ test "--check says why a question has no repair" with scenarios {
   })
 }
 
+test "--check keeps to the catalog, and repairs only by the simplest rule for the answer"
+    with scenarios {
+  with_tool(() => {
+    mine = """
+      23, 19, 17, 13, 11, 7, 5 = 1
+      3, 5, 1 = 9
+      100, 93, 86, 79 = 72
+      5, 8, 13, 21, 34, 55 = 89
+      3, 5, 5, 5, 5 = 5
+
+      """
+    expect check_file(mine) == CommandResult {
+      exit_code: 1,
+      stdout: """
+        Line 1: 23, 19, 17, 13, 11, 7, 5 = 1 is fair (easy).
+          1: Take turns: subtract 4, then subtract 2.
+        Line 2: 3, 5, 1 = 9 is not fair.
+          3: Take turns: add 2, then subtract 4.
+          −9: The differences go down by 6 each time.
+          9: Each time, multiply by −2, then add 11.
+          −1: Add up the last two terms, then subtract 7.
+          It cannot be made fair.
+        Line 3: 100, 93, 86, 79 = 72 is not fair.
+          72: Each time, subtract 7.
+          Ask instead: 100, 93, 86, 79, 72 = 65 (easy)
+        Line 4: 5, 8, 13, 21, 34, 55 = 89 is not fair.
+          89: Add up the last two terms.
+          88: The third differences go up by 1 each time.
+          Ask instead: 5, 8, 13, 21, 34, 55, 89 = 144 (medium)
+        Line 5: 3, 5, 5, 5, 5 = 5 is not fair.
+          5: Each time, multiply by 0, then add 5.
+          3: The third differences go down by 2 each time.
+          Ask instead: 3, 5, 5, 5, 5, 5 = 5 (medium)
+
+        """,
+    }
+  })
+}
+
 test "--check reads chapters that were joined with their byte-order marks" with scenarios {
   with_tool(() => {
     chapters = [

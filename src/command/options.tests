@@ -7,6 +7,8 @@ test "wrong options are refused" with scenarios {
   with_tool(() => {
     (options, culprit) = each(
       ("--count 0", "--count"),
+      ("--seed 1 --count 0", "--count"),
+      ("--two --seed 1 --two", "--two"),
       ("--count -1 --own mine.txt", "--count"),
       ("--grade tricky", "--grade"),
       ("--seed x", "--seed"),

@@ -33,6 +33,51 @@ test "--own prints the tutor's questions, and names the line that it repaired" w
   })
 }
 
+test "a bonus pattern that would give away the tutor's answer is replaced" with scenarios {
+  with_tool(() => {
+    write_file("mine.txt", "1, 2, 4, 8, 16, 31, 57 = 99\n")
+    expect run_command("--own mine.txt --seed 1 --count 4") == printed(Parts {
+      sheet: """
+          1. easy    5, 15, 45, 135, 405, 1215, __
+          2. easy    32, 27, 22, 17, 12, __
+          3. medium  3, 4, 8, 9, 18, 19, 38, __
+          4. hard    1, 2, 4, 8, 16, 31, 57, __
+          5. hard    2, 7, 13, 34, 73, 175, __
+        """,
+      key: """
+          1. 3645  Each time, multiply by 3.
+                   Ruled out: “Two strands take turns. In the first, multiply by 9. In the second, add 120.” Term 6 would be 255.
+          2. 7     Each time, subtract 5.
+          3. 39    Take turns: add 1, then multiply by 2.
+                   Ruled out: “Take turns: add 1, then add 4.” Term 5 would be 13.
+          4. 99    The third differences go up by 1 each time.
+                   Ruled out: “Each time, multiply by 2.” Term 6 would be 32.
+          5. 394   Add the last term to 3 times the one before it.
+        """,
+      // The seed's second pattern was 1, 2, 4, 8, 16, 31, 57.
+      bonus: """
+          5, 8, 13, 21, 34, 55, 88
+             It looks like this: Add up the last two terms.
+             That works for 6 terms. But the next is 88, not 89!
+             The real rule: The third differences go up by 1 each time.
+          10, 20, 30, 40, 50, 80, 70, 160
+             It looks like this: Each time, add 10.
+             That works for 5 terms. But the next is 80, not 60!
+             The real rule: Two strands take turns. In the first, add 20. In the second, multiply by 2.
+          2, 3, 6, 11, 18, 19, 54, 27
+             It looks like this: The differences go up by 2 each time.
+             That works for 5 terms. But the next is 19, not 27!
+             The real rule: Two strands take turns. In the first, multiply by 3. In the second, add 8.
+          3, 6, 12, 24, 48, 93, 171
+             It looks like this: Each time, multiply by 2.
+             That works for 5 terms. But the next is 93, not 96!
+             The real rule: The third differences go up by 3 each time.
+        """,
+      options: "--seed 1 --count 4 --own mine.txt",
+    })
+  })
+}
+
 test "--own saves the same booklet, which a later one replaces" with scenarios {
   with_tool(() => {
     write_file("term/week-1.txt", week_1)

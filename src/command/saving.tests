@@ -51,6 +51,15 @@ test "saving a shorter booklet removes the old pages, and nothing else" with sce
   })
 }
 
+test "a page that was edited in place is replaced" with scenarios {
+  with_tool(() => {
+    expect run_command("--seed 1 -n 2 --out week").exit_code == 0
+    sheet = read_file("week/puzzles-1.svg") else panic("the sheet is missing")
+    write_file("week/puzzles-1.svg", sheet.replace("</svg>", "<text>Due Friday</text></svg>"))
+    check_saved(Request { seed: 2, count: 2 }, run_command("--seed 2 -n 2 --out week"))
+  })
+}
+
 test "old pages are removed even if one before them was deleted by hand" with scenarios {
   with_tool(() => {
     expect run_command("--seed 1 -n 26 --out week").stdout.contains("key-4.svg\n")
@@ -135,6 +144,20 @@ test "a file that only looks like a page is left alone" with scenarios {
   })
 }
 
+test "a page that was renamed to keep it outlasts later booklets" with scenarios {
+  with_tool(() => {
+    kept = "<svg><text>Made with --seed 9 --count 12</text><text>Page 1 of 2</text></svg>\n"
+    write_file("week/key-2027.svg", kept)
+    expect run_command("--seed 4 -n 26 -o week") == CommandResult {
+      stdout: "puzzles-1.svg\npuzzles-2.svg\npuzzles-3.svg\nkey-1.svg\nkey-2.svg\nkey-3.svg\nkey-4.svg\nkey-5.svg\nbonus-1.svg\n",
+    }
+
+    expect run_command("--seed 2 -n 2 --two --out week")
+      == CommandResult { stdout: "puzzles-1.svg\nkey-1.svg\nbonus-1.svg\n" }
+    expect files_in_week().size == 4 and read_file("week/key-2027.svg") == kept
+  })
+}
+
 test "somebody's own drawings aren't taken for old pages" with scenarios {
   with_tool(() => {
     write_file("week/key-2.svg", "<svg>a door key</svg>")
@@ -147,7 +170,7 @@ test "it won't save a page over somebody's own drawing" with scenarios {
   with_tool(() => {
     write_file("week/key-1.svg", "<svg>a door key</svg>")
     expect_refusal(run_command("--seed 2 -n 2 --out week"), 3, ["key-1.svg"])
-    expect read_file("week/key-1.svg") == "<svg>a door key</svg>"
+    expect files_in_week().size == 1 and read_file("week/key-1.svg") == "<svg>a door key</svg>"
   })
 }
 
