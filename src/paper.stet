@@ -1,6 +1,7 @@
 // Lays blocks out on A4 pages of SVG, and draws the parts that every page uses.
 import markup
 import ./grading { Grade }
+import ./marks
 
 // Lengths are in CSS pixels, at 96 to the inch.
 const page_width = 794
@@ -57,7 +58,7 @@ pub fn pages(heading: Heading, blocks: [Block]) -> List<Text> {
 
   var sources = List<Text>()
   for at, body in bodies {
-    sources.push(page(heading, body, "Page {at + 1} of {bodies.size}").xml())
+    sources.push(page(heading, body, marks.page_label(at + 1, bodies.size)).xml())
   }
 
   sources

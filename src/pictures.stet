@@ -3,18 +3,16 @@ import markup
 import ./arcs { arcs }
 import ./booklet { Booklet }
 import ./diagram { Cell, diagram }
+import ./marks { Part }
 import ./paper { Block, Heading, Scale }
 import ./puzzle { Puzzle }
 import ./surprise { Surprise }
 import ./wording
 
-// The booklet's parts are saved apart, so that the key needn't be handed out.
-pub type Part = puzzles | key | bonus
-
 const sheet_pitch = 64
 
 pub fn pages(booklet: Booklet, part: Part) -> List<Text> {
-  footer = "Made with {wording.options(booklet.request)}"
+  footer = marks.footer(booklet.request)
   wants_two = booklet.request.wants_two
   var blocks = List<Block>()
   match part {
@@ -44,12 +42,6 @@ pub fn pages(booklet: Booklet, part: Part) -> List<Text> {
       paper.pages(heading, booklet.surprises.map(found => broken_pattern(found, :tight)))
     }
   }
-}
-
-// Whether a file's footer says that it's this page of a booklet. A page that somebody has renamed
-// to keep it, as key-2027.svg, doesn't match its new number.
-pub fn is_page(contents: [u8], number: Int) -> Bool {
-  contents.contains(">Made with --seed ") and contents.contains(">Page {number} of ")
 }
 
 fn question(number: Int, puzzle: Puzzle, wants_two: Bool) -> Block {

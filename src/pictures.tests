@@ -75,22 +75,14 @@ test "the tallest bonus pages are one page too, and read back" {
   check_bonus(made)
 }
 
-test "pages that are already in people's folders are still known, whatever the footer becomes" {
-  own = each("", " --own Ann&#39;s week.txt", " --own -x.txt")
-  footer = """
-    <text x='48' y='1088' font-size='10' fill='#66717f'>Made with --seed 7 --count 18{own}</text>
-    <text x='746' y='1088' font-size='10' fill='#66717f' text-anchor='end'>Page 2 of 4</text>
-    """
-  expect is_page(footer, 2) and not is_page(footer, 4)
-}
-
 // Checks each page's heading and footer, and returns the blocks of them all.
 fn read_blocks(made: Booklet, part: Part, heading: [Text]) -> List<List<Element>> {
   sources = pages(made, part)
   var blocks = List<List<Element>>()
   for at, source in sources {
     page = svg.read_page(source)
-    footer = "Made with {wording.options(made.request)}"
+    footer = marks.footer(made.request)
+    expect footer.starts_with("Made with --seed {made.request.seed} ")
     expect svg.words(page.frame) == heading + [footer, "Page {at + 1} of {sources.size}"]
     check_layout(page.blocks)
     blocks.append(page.blocks)

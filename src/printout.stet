@@ -1,5 +1,6 @@
 // The booklet as plain text.
 import ./booklet { Booklet }
+import ./marks
 import ./puzzle { Puzzle }
 import ./surprise { Surprise }
 import ./wording { describe, list_terms }
@@ -10,7 +11,7 @@ pub fn text(booklet: Booklet) -> Text {
     "{wording.title.upper_ascii()}\n{wording.instructions(wants_two)}\n\n{questions(booklet.puzzles, wants_two)}",
     "KEY\n\n{key(booklet.puzzles, wants_two)}",
     "BONUS: {wording.bonus_title.upper_ascii()}\n{wording.bonus_introduction}\n\n{bonus(booklet.surprises)}",
-    "Made with {wording.options(booklet.request)}\n",
+    "{marks.footer(booklet.request)}\n",
   ]
 
   sections.join("\n")

@@ -2,7 +2,8 @@
 import io
 import system
 import ./booklet { Booklet }
-import ./pictures { Part }
+import ./marks { Part }
+import ./pictures
 
 // Something that isn't a booklet's has the name that a page needs.
 pub data InTheWay { name: Text }
@@ -11,7 +12,7 @@ pub data InTheWay { name: Text }
 pub fn save(made: Booklet, out: system.Setting) -> List<Text> {
   var pages = Map<Text, Text>()  // Each page's source, by its file's name.
   for part in Part.all {
-    for at, source in pictures.pages(made, part) { pages[page_name(part, at + 1)] = source }
+    for at, source in pictures.pages(made, part) { pages[marks.file_name(part, at + 1)] = source }
   }
 
   folder = folder_path(out)
@@ -19,7 +20,7 @@ pub fn save(made: Booklet, out: system.Setting) -> List<Text> {
 
   // Some shared drives have no locks, which is no reason to refuse a save there.
   _lock: io.Lock? = io.lock("{folder}/") catch io.Error { reason: :unsupported, .. } { none }
-  old_names = Set.of(io.list_names(folder).filter(name => holds_page(folder, name)))
+  old_names = Set.of(pages_in(folder))
   check_replaceable(old_names, pages, folder)
 
   staging: Path = "{folder}/.what-comes-next-unfinished"
@@ -74,18 +75,13 @@ fn replace_pages(old_names: Set<Text>, pages: Map<Text, Text>, folder: Path, sta
   io.remove(staging)
 }
 
-// Whether this is a page that an earlier run saved.
-fn holds_page(folder: Path, name: Str) -> Bool {
-  number = page_number(name) else return false
-  path: Path = "{folder}/{name}"
-  io.stat_no_follow(path)?.kind == :file and pictures.is_page(io.read(path), number)
+// Returns the names of the pages that earlier runs saved.
+fn pages_in(folder: Path) -> List<Text> {
+  io.list_names(folder)
+    .filter(name => marks.is_page(name, () => read_plain_file("{folder}/{name}")))
 }
 
-fn page_name(part: Part, number: Int) -> Text { "{part.name}-{number}.svg" }
-
-// Returns none unless `page_name` could have given this name.
-fn page_number(name: Str) -> Int? {
-  digits = try name.trim_suffix(".svg").cut('-').1
-  number = try digits.to_int()
-  if Part.all.any(part => page_name(part, number) == name) { number } else { none }
+// Returns none for a link, a folder or anything else that isn't a plain file.
+fn read_plain_file(path: Path) -> List<u8>? {
+  if io.stat_no_follow(path)?.kind == :file { io.read(path) } else { none }
 }

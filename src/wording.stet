@@ -1,6 +1,4 @@
 // The words that the printed booklet and its pictures share.
-import printf
-import ./booklet { Request }
 import ./catalog { Move, Rule, Term }
 import ./primes
 import ./puzzle { Puzzle }
@@ -67,25 +65,6 @@ pub fn list_terms(terms: [Int]) -> Text { terms.map(term => "{term}").join(", ")
 
 // Writes a question as the tutor's file does.
 pub fn equation(terms: [Term], answer: Term) -> Text { "{list_terms(terms)} = {answer}" }
-
-// Returns the options that make this booklet again.
-pub fn options(request: Request) -> Text {
-  grade = if request.grade is some(only) { " --grade {only.name}" } else { "" }
-  two = if request.wants_two { " --two" } else { "" }
-  own = if request.own is some(found) { " --own {as_typed(found.file_name)}" } else { "" }
-  "--seed {request.seed} --count {request.count}{grade}{two}{own}"
-}
-
-const needs_no_quotes =
-  ascii_set_where(c => c is 'a'..='z' | 'A'..='Z' | '0'..='9' | '.' | '_' | '-')
-
-// Writes a file's name so that a shell passes it on whole, and it isn't taken for an option.
-fn as_typed(file_name: Str) -> Text {
-  folder = if file_name.starts_with("-") { "./" } else { "" }
-  path = "{folder}{printf.replace_control_chars(file_name)}"
-  if file_name.bytes.all(byte => needs_no_quotes.has(byte)) { return path }
-  "'{path.replace("'", `'\''`)}'"
-}
 
 fn describe_move(move: Move) -> Text {
   match move {

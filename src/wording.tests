@@ -60,17 +60,3 @@ test "sentences are right for small numbers, where 0, 1 and 2 have words of thei
 test "the catalog has README.md's kinds of rule, in its order" {
   expect Family.all.map(family => family.name) == Kind.all.map(kind => kind.name)
 }
-
-test "a file's name is quoted unless it has just letters, digits, dots, underscores and dashes" {
-  (name, typed) = each(
-    ("Week_1-b.txt", "Week_1-b.txt"),
-    ("-", "./-"),
-    ("-my week.txt", "'./-my week.txt'"),
-    ("a+b,c=d@e.txt", "'a+b,c=d@e.txt'"),
-    ("año.txt", "'año.txt'"),
-    ("''", `''\'''\'''`),
-    ("a\tb", "'a\u{fffd}b'"),
-  )
-
-  expect as_typed(name) == typed
-}

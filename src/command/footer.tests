@@ -1,11 +1,7 @@
 // The footer: how it writes the options, and that they make the booklet again.
 import shlex
 import server/scenarios { read_file, run_command, write_file }
-import ../booklet { Booklet, Request }
 import ../main { week_1, with_tool }
-import ../own { Own }
-import ../pictures
-import ../questions
 import ../svg
 
 fn footer_for(options: Str) -> Text {
@@ -78,11 +74,4 @@ test "whatever the file's name, any page's footer makes the booklet again in its
       expect svg.read_page(source).frame.any(part => part.shown_text() == footer)
     }
   })
-}
-
-test "a file's name can't break the footer, or pass for another page's number" {
-  own = Own("Q&A\n<b>Page 2 of 2", questions.parse(week_1))
-  page = pictures.pages(Booklet(Request { seed: 1, count: 0, own }), :puzzles)[0]
-  expect page.contains(" --own &#39;Q&amp;A\u{fffd}&lt;b&gt;Page 2 of 2&#39;<")
-  expect pictures.is_page(page, 1) and not pictures.is_page(page, 2)
 }

@@ -5,7 +5,8 @@ import server/scenarios {
 }
 import ../booklet { Booklet, Request }
 import ../main { expect_refusal, with_tool }
-import ../pictures { Part }
+import ../marks { Part }
+import ../pictures
 import ./week { check_saved, files_in_week }
 
 // The pages and their folder

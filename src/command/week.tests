@@ -1,7 +1,8 @@
 // Looks into "week", the folder that the tests save their booklets in.
 import server/scenarios { CommandResult, main_host, read_file }
 import ../booklet { Booklet, Request }
-import ../pictures { Part }
+import ../marks { Part }
+import ../pictures
 
 // Returns the name and contents of every file below the folder.
 pub fn files_in_week() -> Map<Text, List<u8>> {
