@@ -3,11 +3,12 @@
 import cli
 import io
 import system
-import ./booklet { Booklet, Count, RanOut, Request }
+import ./booklet { Booklet, Count, Request }
 import ./grading { Grade }
-import ./own { Own, Problem, Unusable }
+import ./own { Own }
 import ./printout
 import ./questions { BadLine, NoQuestions, Question }
+import ./refusal { Refusal }
 import ./report { Report }
 import ./saving { InTheWay }
 import ./wording
@@ -40,66 +41,11 @@ const usual_count = 12
 // A seed that the program picks is short enough to type again.
 const fresh_seeds = 1_000_000
 
-// Why the program stops, in words for the tutor.
-data Refusal { exit_code: u8, message: LogLine }
-
-fn deliver(made: Booklet, out: cli.File?) {
-  text = if out is some(folder) {
-    saving.save(made, folder.setting()).map(name => "{name}\n").join("")
-  } else {
-    printout.text(made)
-  }
-
-  io.with_stdout(add => add(text))
-}
-
-fn read_questions(path: Path) -> List<Question> {
-  questions.parse(io.read(path)) catch e {
-    message: LogLine = match e {
-      io.Error(reason) => "can't read {reason}"
-      BadLine(bad) => "{path}, line {bad.line}: {bad.mistake.message}"
-      NoQuestions(_) => "{path} has no questions"
-    }
-
-    fail Refusal { exit_code: 2, message }
-  }
-}
-
-// Returns the exit code.
-fn check_questions(path: Path) -> u8 {
-  report = Report.of(read_questions(path))
-  io.with_stdout(add => add(report.text))
-  if report.is_all_fair { 0 } else { 1 }
-}
-
-fn make_booklet(options: Options) {
-  seed = options.seed else Random.below(fresh_seeds)
-  count = options.count else usual_count
-  own: Own? = if options.own is some(file) {
-    Own(file_name(file.setting().path_text()), read_questions(file.path()))
-  } else {
-    none
-  }
-
-  made = Booklet(Request { seed, count, grade: options.grade, own, wants_two: options.two })
-  if own is some(found) { log_repairs(found) }
-  deliver(made, options.out)
-}
-
-fn file_name(path: Str) -> Str { path.cut_last('/').1 else path }
-
-fn log_repairs(own: Own) {
-  for entry in own.entries {
-    if not entry.is_repaired { continue }
-    asked = system.unquoted_line(wording.equation(entry.puzzle.shown, entry.puzzle.answer))
-    Log.line("what-comes-next: line {entry.line} isn't fair, so the booklet asks instead: {asked}")
-  }
-}
-
-fn describe_problem(problem: Problem) -> LogLine {
-  match problem {
-    :no_repair(line) => "line {line} isn't fair, and has no repair. --check says why."
-    :clash(earlier, later, run) => "line {earlier} and line {later} would both have {system.unquoted_line(wording.list_terms(run))}. Take one of them out."
+fn main() -> u8 {
+  options = read_options() catch e { return cli.report(e) }
+  run(options) catch refusal {
+    for message in refusal.messages() { tell(message) }
+    refusal.exit_code()
   }
 }
 
@@ -112,32 +58,67 @@ fn read_options() -> Options {
   cli.read<Options>("what-comes-next", reject_repeats: true)
 }
 
-fn main() -> u8 {
-  options = read_options() catch e { return cli.report(e) }
-  {
-    if options.check is some(file) { return check_questions(file.path()) }
-    make_booklet(options)
-  } catch e {
-    return match e {
-      Refusal(refusal) => io.report(refusal.exit_code, "what-comes-next: {refusal.message}")
-      Unusable(unusable) => {
-        for problem in unusable.problems {
-          Log.line("what-comes-next: {describe_problem(problem)}")
-        }
+// Returns the exit code.
+fn run(options: Options) -> u8 fails Refusal {
+  if options.check is some(file) {
+    report = Report.of(read_questions(file.path()))
+    print(report.text)
+    return if report.is_all_fair { 0 } else { 1 }
+  }
 
-        1
-      }
-      RanOut(short) => io.report(
-        1,
-        "what-comes-next: needed {short.wanted} different {short.grade.name} puzzles, but found only {short.found}",
-      )
-      InTheWay(file) => io.report(
-        3,
-        "what-comes-next: nothing was saved, because {file.name} in that folder isn't a booklet's page. Move it, or choose another folder.",
-      )
-      io.Error(reason) => io.report(3, "what-comes-next: the output is incomplete: {reason}")
+  made = make_booklet(options)
+  if made.request.own is some(own) { tell_repairs(own) }
+  print(if options.out is some(folder) { save(made, folder) } else { printout.text(made) })
+  0
+}
+
+fn make_booklet(options: Options) -> Booklet {
+  seed = options.seed else Random.below(fresh_seeds)
+  count = options.count else usual_count
+  own: Own? = if options.own is some(file) { read_own(file) } else { none }
+  request = Request { seed, count, grade: options.grade, own, wants_two: options.two }
+  Booklet(request) catch short { fail Refusal.ran_out(short) }
+}
+
+fn read_own(file: cli.File) -> Own {
+  found = read_questions(file.path())
+  Own(file_name(file.setting().path_text()), found) catch e { fail Refusal.unusable(e.problems) }
+}
+
+fn file_name(path: Str) -> Str { path.cut_last('/').1 else path }
+
+fn read_questions(path: Path) -> List<Question> {
+  questions.parse(io.read(path)) catch e {
+    fail match e {
+      io.Error(error) => Refusal.unreadable(error)
+      BadLine(bad) => Refusal.bad_line(path, bad)
+      NoQuestions(_) => Refusal.no_questions(path)
+    }
+  }
+}
+
+// Returns the names of the files that it saved, one on each line.
+fn save(made: Booklet, folder: cli.File) -> Text {
+  names = saving.save(made, folder.setting()) catch e {
+    fail match e {
+      InTheWay(file) => Refusal.in_the_way(file.name)
+      io.Error(error) => Refusal.unwritable(error)
     }
   }
 
-  0
+  names.map(name => "{name}\n").join("")
 }
+
+fn print(text: Str) {
+  io.with_stdout(add => add(text)) catch error { fail Refusal.unwritable(error) }
+}
+
+fn tell_repairs(own: Own) {
+  for entry in own.entries {
+    if not entry.is_repaired { continue }
+    asked = system.unquoted_line(wording.equation(entry.puzzle.shown, entry.puzzle.answer))
+    tell("line {entry.line} isn't fair, so the booklet asks instead: {asked}")
+  }
+}
+
+fn tell(message: LogLine) { Log.line("what-comes-next: {message}") }
