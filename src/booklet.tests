@@ -1,8 +1,19 @@
 import ./questions { Question }
-
-type SmallCount = Int where 1 <= it <= 40
+import ./samples { SmallCount, own_in }
 
 fn grades(request: Request) -> List<Grade> { Booklet(request).puzzles.map(found => found.grade()) }
+
+// No four terms in a row may be in two sequences. A puzzle's answer counts as a term.
+fn check_no_overlap(made: Booklet) {
+  var owners = Map<List<Term>, Size>()
+  sequences = made.puzzles.map(found => found.shown + [found.answer])
+    + made.surprises.map(found => found.puzzle.shown)
+  for at, terms in sequences {
+    for start in 0..=terms.size - 4 {
+      expect owners.get_or_insert(copy terms[start..start + 4], at) == at
+    }
+  }
+}
 
 test "a mixed booklet runs from easy to hard" {
   expect grades(Request { seed: 1, count: 1 }) == [:easy]
@@ -31,17 +42,7 @@ test "the seed decides the booklet" {
 }
 
 test "no sequence repeats four terms of another" {
-  made = Booklet(Request { seed: 3, count: 90 })
-  sequences =
-    made.puzzles.map(found => found.terms()) + made.surprises.map(found => found.puzzle.shown)
-  for at, terms in sequences {
-    for start in 0..=terms.size - 4 {
-      run = ",{terms[start..start + 4].map(term => "{term}").join(",")},"
-      for earlier in sequences[..at] {
-        expect not ",{earlier.map(term => "{term}").join(",")},".contains(run)
-      }
-    }
-  }
+  check_no_overlap(Booklet(Request { seed: 3, count: 90 }))
 }
 
 test "it says so when there aren't enough different puzzles" {
@@ -64,15 +65,7 @@ test "a sheet doesn't use one rule twice while there are others" {
 }
 
 test "even a crowded booklet repeats no four terms, counting the answers" (seed: Int) {
-  made = Booklet(Request { seed, count: 900 })
-  var owners = Map<List<Term>, Size>()
-  sequences = made.surprises.map(found => found.puzzle.shown)
-    + made.puzzles.map(found => found.shown + [found.answer])
-  for at, terms in sequences {
-    for start in 0..=terms.size - 4 {
-      expect owners.get_or_insert(copy terms[start..start + 4], at) == at
-    }
-  }
+  check_no_overlap(Booklet(Request { seed, count: 900 }))
 }
 
 test "within a grade, each kind of rule comes once in every round" (seed: Int, grade: Grade) {
@@ -104,15 +97,13 @@ test "asking for two numbers changes no puzzle or bonus pattern" (
   expect Booklet { ..two, request } == Booklet(request)
 }
 
-fn own_of(puzzles: [Puzzle]) -> Own {
+fn as_tutors_own(puzzles: [Puzzle]) -> Own {
   Own("mine.txt", puzzles.map(found => Question {
     line: 1,
     terms: found.shown,
     answer: found.answer,
   }))
 }
-
-fn own_in(file: Str) -> Own { Own("mine.txt", questions.parse(file)) }
 
 test "within a grade the tutor's puzzles come first, in order, whatever grade is asked for" {
   own = own_in(
@@ -124,30 +115,12 @@ test "within a grade the tutor's puzzles come first, in order, whatever grade is
   expect made == [mine[2], mine[3], mine[1], usual[0], usual[1], mine[0]]
 }
 
-fn shares_four_terms(a: [Term], b: [Term]) -> Bool {
-  for i in 0..=a.size - 4 {
-    for j in 0..=b.size - 4 {
-      if a[i..i + 4] == b[j..j + 4] { return true }
-    }
-  }
-
-  false
-}
-
-fn check_no_overlap(made: Booklet) {
-  sequences = made.puzzles.map(found => found.shown + [found.answer])
-    + made.surprises.map(found => found.puzzle.shown)
-  for at, terms in sequences {
-    expect not sequences[..at].any(earlier => shares_four_terms(earlier, terms))
-  }
-}
-
 test "made puzzles give way to the tutor's, and others replace them" (
   seed: Int,
   count: SmallCount,
 ) {
   usual = Booklet(Request { seed, count })
-  made = Booklet(Request { seed, count, own: own_of(usual.puzzles) })
+  made = Booklet(Request { seed, count, own: as_tutors_own(usual.puzzles) })
   expect made.puzzles.size == 2 * count and usual.puzzles.all(found => made.puzzles.has(found))
   expect made.surprises == usual.surprises
   check_no_overlap(made)

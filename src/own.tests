@@ -1,12 +1,12 @@
-fn own_of(file: Str) -> Own { Own("mine.txt", questions.parse(file)) }
+import ./samples { own_in }
 
 fn problems_in(file: Str) -> List<Problem> {
-  _ = own_of(file) catch Unusable(unusable) { return unusable.problems }
+  _ = own_in(file) catch Unusable(unusable) { return unusable.problems }
   []
 }
 
 test "a fair question is kept, and an unfair one is repaired" {
-  entries = own_of("# Week 1\n1, 3, 7, 15 = 31\n100, 90, 80, 70, 60 = 50\n").entries
+  entries = own_in("# Week 1\n1, 3, 7, 15 = 31\n100, 90, 80, 70, 60 = 50\n").entries
   expect entries.map(entry => (entry.line, entry.is_repaired)) == [(2, true), (3, false)]
   expect entries.map(entry => entry.puzzle.terms())
     == [[1, 3, 7, 15, 31, 63, 127], [100, 90, 80, 70, 60, 50]]

@@ -6,14 +6,12 @@ import ./grading { Family, Grade }
 import ./own { Own }
 import ./questions { Question }
 import ./reader { split_numbers }
-import ./samples
+import ./samples { SmallCount, own_in }
 import ./tracing
 import ./svg { Element, Plate }
 import ./fitting
 import ./answers
 import ./verdict
-
-type SmallCount = Int where 1 <= it <= 20
 
 fn tile_labels(sources: [Text]) -> List<Text> { texts(sources, "font-size='17'") }
 
@@ -307,8 +305,7 @@ test "the sheet has a second blank, and the key a second answer, only where ther
     5000, 5001, 4999, 5003, 4995, 5011, 4979, 5043 = 4915
     1, 1, 2, 4, 7, 13, 24, 44 = 81
     """
-  own = Own("mine.txt", questions.parse(mine))
-  made = Booklet(Request { seed: 1, count: 0, own, wants_two: true })
+  made = Booklet(Request { seed: 1, count: 0, own: own_in(mine), wants_two: true })
   check_sheet(made)
   check_key(made)
   check_bonus(made)

@@ -1,12 +1,8 @@
-import codec
-import sha256
 import ./booklet { Request }
 import ./grading { Grade }
 import ./reader { split_numbers }
 import ./rivals
-import ./samples
-
-type SmallCount = Int where 1 <= it <= 40
+import ./samples { SmallCount, fingerprint }
 
 // Returns a line's number, what's in its first column, and the rest.
 fn columns(line: Str) -> (Int?, Str, Str) {
@@ -92,15 +88,17 @@ test "a pupil who continues any run of primes finds their numbers in the printed
 }
 
 // The key's choice of rival may change, so those lines are left out.
-fn fingerprint(request: Request) -> Text {
+fn fingerprint_without_rivals(request: Request) -> Text {
   kept = text(Booklet(request)).lines().filter(line => not line.contains("Ruled out"))
-  codec.hex(sha256.sha256("{kept.join("\n")}\n")[..8])
+  fingerprint("{kept.join("\n")}\n")
 }
 
 // If this fails, the footers of sheets that people have printed no longer give their keys.
 test "the same options make the same booklets as they always have" {
-  expect fingerprint(Request { seed: 1, count: 12 }) == "faf680c8999111f4"
-  expect fingerprint(Request { seed: 7, count: 300 }) == "26f123cc9f63ded6"
-  expect fingerprint(Request { seed: 1059, count: 40, grade: :hard }) == "b78c1102be8e3256"
-  expect fingerprint(Request { seed: 101, count: 900, grade: :easy }) == "781488dd7e43bac1"
+  expect fingerprint_without_rivals(Request { seed: 1, count: 12 }) == "faf680c8999111f4"
+  expect fingerprint_without_rivals(Request { seed: 7, count: 300 }) == "26f123cc9f63ded6"
+  expect fingerprint_without_rivals(Request { seed: 1059, count: 40, grade: :hard })
+    == "b78c1102be8e3256"
+  expect fingerprint_without_rivals(Request { seed: 101, count: 900, grade: :easy })
+    == "781488dd7e43bac1"
 }

@@ -1,10 +1,21 @@
-// Puzzles that random booklets seldom have, for the tests of the text, the pictures and the report.
+// Inputs and small helpers that several modules' tests share.
+import codec
+import sha256
 import ./answers { answers_to }
 import ./catalog { Term }
+import ./own { Own }
 import ./puzzle { Puzzle }
 import ./questions { Question }
 import ./reader
 import ./verdict { verdict_on }
+
+// How many puzzles a generated booklet has.
+pub type SmallCount = Int where 1 <= it <= 40
+
+pub fn own_in(file: Str) -> Own { Own("mine.txt", questions.parse(file)) }
+
+// Stands for a text that's too long to write out in a test.
+pub fn fingerprint(contents: Str) -> Text { codec.hex(sha256.sha256(contents)[..8]) }
 
 // Returns every run of three to nine primes, with every answer that the catalog gives to it.
 pub fn prime_questions() -> List<Question> {

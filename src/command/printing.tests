@@ -1,11 +1,10 @@
 // The booklet as it's printed, with made puzzles and one blank each.
-import codec
-import sha256
 import server/scenarios { CommandResult, read_file, run_command, start_command, write_file }
 import ../booklet { Booklet, Request }
 import ../grading { Grade }
 import ../main { week_1, with_tool }
 import ../printout
+import ../samples { fingerprint }
 import ./bonus_pages
 import ./layout { Parts, printed }
 
@@ -127,8 +126,6 @@ test "it prints the booklet that the options ask for" with scenarios {
     expect outcome.stdout.ends_with("Made with {options}\n")
   })
 }
-
-fn fingerprint(contents: Str) -> Text { codec.hex(sha256.sha256(contents)[..8]) }
 
 // These were taken from the program as it was before --two.
 test "without --two, every byte that's printed or saved is as it was" with scenarios {
