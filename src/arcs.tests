@@ -1,5 +1,17 @@
 import ./booklet { Booklet, Request }
 import ./reader { evaluate }
+import ./tracing { Traced }
+
+// Returns what a finger should find once these arcs are drawn.
+pub fn as_traced(all: [Arc]) -> List<Traced> {
+  all.map(arc => Traced {
+    row: arc.row,
+    from: arc.from,
+    to: arc.to,
+    label: arc.label.text(),
+    is_above: arc.side == :above,
+  })
+}
 
 fn labels(rule: Rule, terms: [Int]) -> Text {
   arcs(rule, terms).map(arc => arc.label.text()).join(" | ")
@@ -21,32 +33,14 @@ test "each strand has its own side" {
   ]
 }
 
-// Reads only the labels. One arc does something to its number, and several add up their shares.
-fn check_arithmetic(rule: Rule, terms: [Int]) {
-  all = arcs(rule, terms)
-  var values = copy terms
-  expect all.any(arc => arc.row == 0 and arc.to == terms.size - 1)
-  for in_row in all.chunks_by(arc => arc.row) {
-    for into in in_row.chunks_by(arc => arc.to) {
-      written = into.map(arc => arc.label.text()).join("")
-      if into.size == 1 {
-        expect evaluate("{values[into[0].from]}{written}") == values[into[0].to]
-      } else {
-        expect evaluate(written) == values[into[0].to]
-        expect into.all(arc => arc.label.text().contains("{values[arc.from]}"))
-      }
-    }
-
-    if rule is :differences(_, _) { values = in_row.map(arc => evaluate(arc.label.text())) }
-  }
-
-  if rule is :differences(_, constant) { expect values.all(value => value == constant) }
-}
-
 test "the arithmetic on every arc is right" (seed: Int) {
   made = Booklet(Request { seed, count: 18 })
   for puzzle in made.puzzles + made.surprises.map(found => found.puzzle) {
-    check_arithmetic(puzzle.rule, puzzle.terms())
+    found = as_traced(arcs(puzzle.rule, puzzle.terms()))
+    tracing.check_arithmetic(found, puzzle.terms(), reader.kind_of(wording.describe(puzzle.rule)))
+    if puzzle.rule is :differences(_, constant) {
+      expect evaluate(found[found.size - 1].label) == constant
+    }
   }
 }
 

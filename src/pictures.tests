@@ -1,4 +1,5 @@
 import random
+import ./arcs { as_traced }
 import ./booklet { Request }
 import ./catalog { Rule, Term }
 import ./drafting
@@ -141,9 +142,7 @@ fn check_arcs(block: [Element], tiles: [Plate], rule: Rule) {
   expect block.any(part => part.is_band()) == (rule is :sum_of_three)
   terms = numbers_on(tiles)
   tracing.check_arithmetic(drawn, terms, reader.kind_of(wording.describe(rule)))
-  expect drawn.map(arc => (arc.row, arc.from, arc.to, arc.label, arc.is_above))
-    == arcs(rule, terms)
-      .map(arc => (arc.row, arc.from, arc.to, arc.label.text(), arc.side == :above))
+  expect drawn == as_traced(arcs(rule, terms))
 }
 
 fn check_sheet(made: Booklet) {
