@@ -14,22 +14,6 @@ import ./fitting
 import ./answers
 import ./verdict
 
-fn tile_labels(sources: [Text]) -> List<Text> { texts(sources, "font-size='17'") }
-
-// Returns the contents of each text element that has this attribute, in order.
-fn texts(sources: [Text], attribute: Str) -> List<Text> {
-  sources.join("").lines().filter(line => line.contains(attribute)).map(line => {
-    label = line.cut('>').1 else panic("the tag isn't closed")
-    "{label.cut('<').0}"
-  })
-}
-
-test "the sheet shows each puzzle's terms, and a blank for its answer" {
-  made = Booklet(Request { seed: 5, count: 30 })
-  expect tile_labels(pages(made, :puzzles))
-    == made.puzzles.flat_map(puzzle => puzzle.shown.map(term => "{term}") + [""])
-}
-
 test "twelve puzzles fit on a sheet" {
   wants_two = each(false, true)
   expect pages(Booklet(Request { seed: 5, count: 12, wants_two }), :puzzles).size == 1
@@ -48,20 +32,11 @@ test "each page of the sheet has a line to write on beside Name and Date" {
   })
 }
 
-test "the key shows every term and answer, and every arc's label" {
-  made = Booklet(Request { seed: 5, count: 30 })
-  sources = pages(made, :key)
-  expect tile_labels(sources)
-    == made.puzzles.flat_map(puzzle => puzzle.terms().map(term => "{term}"))
-  expect texts(sources, "paint-order") == made.puzzles.flat_map(
-    puzzle => arcs(puzzle.rule, puzzle.terms()).map(arc => arc.label.text())
-  )
-}
-
 test "the bonus page puts the wrong guess just before the real term" {
-  sources = pages(Booklet(Request { seed: 1, count: 1 }), :bonus)
-  labels = texts(sources, "font-size='{Scale.compact.tile_font}' font-weight").join(" ")
-  expect labels.contains("1 2 4 8 16 32 31 57")
+  page = svg.read_page(pages(Booklet(Request { seed: 1, count: 1 }), :bonus)[0])
+  tiles = svg.plates(drawings(page.blocks[1])[0])
+  expect numbers_on(tiles) == [1, 2, 4, 8, 16, 32, 31, 57]
+  expect tiles.all(tile => tile.font == Scale.compact.tile_font)
 }
 
 test "the bonus is one page" {
@@ -156,6 +131,7 @@ fn check_sheet(made: Booklet) {
     expect plates.map(plate => plate.text)
       == ["{at + 1}"] + puzzle.shown.map(term => "{term}") + blanks
     expect plates.all(plate => (plate.fill == paper.Tile.blank.fill) == plate.text.is_empty())
+    expect plates[1..].all(tile => tile.font == 17)
     expect svg.words(blocks[at], plates) == [puzzle.grade().name, "Rule"]
     expect not blocks[at].any(part => part.tag == "path" or part.is_arc_label())
     expect not plates.any(plate => plate.is_struck_out)
@@ -173,7 +149,7 @@ fn check_key(made: Booklet) {
     numbers = numbers_on(tiles[puzzle.shown.size..])
     expect numbers[0] == puzzle.answer
     expect highlighted(tiles) == List.filled_by(numbers.size, later => puzzle.shown.size + later)
-    expect not tiles.any(tile => tile.is_struck_out)
+    expect tiles.all(tile => tile.font == 17 and not tile.is_struck_out)
 
     var words = svg.words(blocks[at], plates)
     if reader.line_for_primes(puzzle.shown, numbers) is some(line) {
@@ -240,7 +216,8 @@ test "the sheet and the key read back as the puzzles that were made" (
 }
 
 test "a long booklet, with every kind of rule, reads back across its pages" {
-  made = Booklet(Request { seed: 2, count: 300, wants_two: each(false, true) })
+  (seed, count) = each((5, 30), (2, 300))
+  made = Booklet(Request { seed, count, wants_two: each(false, true) })
   expect Set.of(made.puzzles.map(puzzle => grading.family(puzzle.rule))).size == 15
   check_sheet(made)
   check_key(made)
@@ -318,13 +295,22 @@ test "the sheet has a second blank, and the key a second answer, only where ther
     == [[23, 27], [30], [11], [55], [4915, 5171], [81, 149]]
 }
 
+// Returns all that's set in this size of type, on all the pages.
+fn set_in(font: Int, sources: [Text]) -> List<Element> {
+  sources
+    .map(source => svg.read_page(source))
+    .flat_map(page => page.frame + page.blocks.flat_map(block => block))
+    .filter(part => part.get("font-size") == "{font}")
+}
+
 test "long labels and a long file's name are set smaller, and other text isn't" {
-  usual = pages(unusual_booklet("mine.txt"), :key)
-  expect texts(usual, "font-size='10' font-weight") == List.filled(9, "×−2 +15001")
-  expect texts(usual, "font-size='10' fill").has("Made with --seed 1 --count 0 --own mine.txt")
+  small = set_in(10, pages(unusual_booklet("mine.txt"), :key))
+  expect small.filter(part => part.get("font-weight") == "bold").map(part => part.text)
+    == List.filled(9, "×−2 +15001")
+  expect small.any(part => part.text == "Made with --seed 1 --count 0 --own mine.txt")
 
   name = "chapter-3-".repeat(12)
-  expect texts(pages(unusual_booklet(name), :puzzles), "font-size='7'")
+  expect set_in(7, pages(unusual_booklet(name), :puzzles)).map(part => part.text)
     == ["Made with --seed 1 --count 0 --own {name}"]
 }
 

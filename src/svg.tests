@@ -75,6 +75,8 @@ pub fn Element.shown_text(self) -> Text {
 
 fn Element.number(self, name: Str) -> Int { numbers_in(@get(name), "#")[0] }
 
+pub fn Element.font(self) -> Int { @number("font-size") }
+
 // Returns where on the page a point in the element's own coordinates is.
 pub fn Element.point(self, x: Int, y: Int) -> Point { Point { x: @origin.x + x, y: @origin.y + y } }
 
@@ -100,7 +102,7 @@ pub fn Area.has(self, point: Point) -> Bool {
 }
 
 // A rectangle with a text in it, which is a term's tile or a puzzle's badge.
-pub data Plate { area: Area, text: Text, fill: Text, is_struck_out: Bool }
+pub data Plate { area: Area, text: Text, font: Int, fill: Text, is_struck_out: Bool }
 
 // Returns a block's plates from left to right.
 pub fn plates(block: [Element]) -> List<Plate> {
@@ -110,7 +112,13 @@ pub fn plates(block: [Element]) -> List<Plate> {
       area = rect.area()
       inside = block.filter(other => other.tag is "text" | "line" and area.has(other.place()))
       [label] = inside.filter(other => other.tag == "text") else panic("a plate needs one text")
-      Plate { area, text: label.text, fill: rect.get("fill"), is_struck_out: inside.size > 1 }
+      Plate {
+        area,
+        text: label.text,
+        font: label.font(),
+        fill: rect.get("fill"),
+        is_struck_out: inside.size > 1,
+      }
     })
     .sorted_by(plate => plate.area.left)
 }
