@@ -132,7 +132,6 @@ spec fn is_varied(surprises: [Surprise]) -> Bool {
 }
 
 fn Request.own_puzzles(self) -> List<Puzzle> {
-  claim every puzzle in result { puzzle.shown.size <= 9 }
   claim if @own is some(own) {
     result.size == own.entries.size
       and every at, entry in own.entries { result[at] == entry.puzzle }
@@ -159,7 +158,6 @@ fn section_for(
   edit used: Used,
   edit rng: Rng,
 ) -> List<Puzzle> {
-  proved require every puzzle in own { puzzle.shown.size <= 9 }
   claim if succeeds { result.size == count_of(grade, own) + wanted }
   claim if succeeds {
     all_suit(result, grade) and result.starts_with(of_grade(grade, own))
@@ -195,11 +193,11 @@ fn choose_puzzles(grade: Grade, wanted: Int, edit used: Used, edit rng: Rng) -> 
 }
 
 spec fn all_suit(puzzles: [Puzzle], grade: Grade) -> Bool {
-  every puzzle in puzzles { puzzle.grade() == grade and puzzle.shown.size <= 9 }
+  every puzzle in puzzles { puzzle.grade() == grade }
 }
 
 fn new_puzzle(family: Family, edit used: Used, edit rng: Rng) -> Puzzle? {
-  claim if result is some(puzzle) { puzzle.grade() == family.grade and puzzle.shown.size <= 9 }
+  claim if result is some(puzzle) { puzzle.grade() == family.grade }
 
   for attempt in 0..attempts_per_puzzle {
     found = Puzzle.of(drafting.draft(family, edit rng)) else continue

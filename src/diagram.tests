@@ -1,7 +1,7 @@
-import ./drafting
+import ./puzzle
 
 test "the longest sequence fits across the page, and its tiles don't touch" {
-  pitch = pitch_for(each(5..=drafting.longest_sequence))
+  pitch = pitch_for(each(5..=puzzle.longest_sequence))
   expect pitch > paper.tile_width
 }
 

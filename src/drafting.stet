@@ -3,9 +3,7 @@
 import random { Rng }
 import ./catalog { Depth, Move, Rule, Term }
 import ./grading { Family }
-
-// A puzzle and its answer have at most this many terms, which is what fits across a page.
-pub const longest_sequence = 10
+import ./puzzle { longest_sequence }
 
 // Returns a sequence that follows a random rule of this family. It may be too short to use, or
 // follow a simpler rule as well.

@@ -9,7 +9,6 @@ pub data Entry { line: Int, puzzle: Puzzle, is_repaired: Bool }
 
 // The entries are in the file's order, and no two share a run of terms.
 pub type Own { pub readonly file_name: Text, pub readonly entries: List<Entry> }
-  claim every entry in @entries { entry.puzzle.shown.size <= 9 }
 
 pub type Problem = no_repair(line: Int) | clash(earlier: Int, later: Int, run: List<Term>)
 pub data Unusable { problems: List<Problem> }
@@ -57,7 +56,7 @@ spec fn stands_for(entry: Entry, question: Question) -> Bool {
   shown = entry.puzzle.shown
   size = question.terms.size
   entry.line == question.line
-    and size <= shown.size <= 9
+    and size <= shown.size
     and shown[..size] == question.terms
     and entry.is_repaired == (shown.size > size)
     and question.answer == if entry.is_repaired { shown[size] } else { entry.puzzle.answer }

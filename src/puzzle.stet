@@ -1,8 +1,11 @@
 // A puzzle with just one answer. Only this module can make one.
 import ./catalog { Rule, Term, expected, fits }
-import ./drafting { longest_sequence }
 import ./fitting { agreement, can_fit, candidates, opening_size }
 import ./grading { Grade, defining_terms, family, has_same_form, is_confirmed, rank }
+
+// A puzzle's terms and its blanks have to fit across a page.
+pub const most_shown = 9
+pub const longest_sequence = most_shown + 1
 
 pub type Puzzle {
   pub readonly shown: List<Term>,
@@ -10,6 +13,7 @@ pub type Puzzle {
   pub readonly rule: Rule,
 }
   claim is_fair(@shown, @answer, @rule)
+  claim @shown.size <= 9
 
 // Whether these terms make a fair question, with this answer and this rule in the key.
 pub spec fn is_fair(shown: [Term], answer: Int, rule: Rule) -> Bool {
@@ -27,6 +31,7 @@ pub spec fn is_fair(shown: [Term], answer: Int, rule: Rule) -> Bool {
 // Shows more and more of the sequence, until the rivals have dropped out and the simplest rule
 // that's left is confirmed. Returns none if the sequence ends first.
 pub fn Puzzle.of(sequence: [Term], fewest_shown: Size = opening_size) -> Puzzle? {
+  require sequence.size <= longest_sequence
   claim if result is some(puzzle) {
     puzzle.shown + [puzzle.answer] == sequence[..puzzle.shown.size + 1]
   }

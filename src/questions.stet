@@ -1,12 +1,11 @@
 // Reads the tutor's file of questions, which has a line such as "2, 4, 8 = 16" for each.
 import unicode
 import ./catalog { Term }
-
-pub const most_terms = 9
+import ./puzzle { most_shown }
 
 // `line` counts from 1, and `answer` is the tutor's.
 pub data Question { line: Int, terms: List<Term>, answer: Term }
-  where 3 <= terms.size <= most_terms and not (terms[0] == terms[1] == terms[2])
+  where 3 <= terms.size <= most_shown and not (terms[0] == terms[1] == terms[2])
 
 pub table Mistake | message: LogLine {
   no_answer       | "expected some terms and then one answer, as in 2, 4, 8 = 16"
@@ -43,7 +42,7 @@ fn parse_question(text: Str, line: Int) -> Question {
   [asked, given] = text.split('=').list() else fail Mistake.no_answer
   terms = asked.split(',').map(written => parse_term(written))
   answer = parse_term(given)
-  if not (3 <= terms.size <= most_terms) { fail Mistake.wrong_size }
+  if not (3 <= terms.size <= most_shown) { fail Mistake.wrong_size }
   if terms[0] == terms[1] == terms[2] { fail Mistake.flat_start }
   Question { line, terms, answer }
 }

@@ -1,9 +1,8 @@
 // Patterns that hold for long enough to be trusted, and then break.
 import ./catalog { Term, fits }
-import ./drafting { longest_sequence }
 import ./fitting { can_fit }
 import ./grading { defining_terms, is_confirmed, rank }
-import ./puzzle { Puzzle }
+import ./puzzle { Puzzle, longest_sequence }
 import ./rivals { Rival, breaks_at, closest_rival, is_closest, rivals_of }
 
 const long_agreement = 5

@@ -1,8 +1,7 @@
 // Decides whether one of the tutor's questions is fair, and repairs it if it isn't.
 import ./answers { answers_to, gives, is_defined_by, is_simplest_for }
 import ./catalog { Rule, Term, expected, fits }
-import ./drafting { longest_sequence }
-import ./puzzle { Puzzle, is_fair }
+import ./puzzle { Puzzle, is_fair, longest_sequence }
 import ./questions { Question }
 
 pub type Verdict =
@@ -57,7 +56,7 @@ pub fn verdict_on(question: Question) -> Verdict {
 fn repair(terms: [Term], rule: Rule) -> Puzzle? {
   proved require terms.size <= 9 and is_defined_by(rule, terms)
   claim if result is some(puzzle) {
-    terms.size <= puzzle.shown.size <= 9 and is_shortest(puzzle, terms.size)
+    terms.size <= puzzle.shown.size and is_shortest(puzzle, terms.size)
   }
 
   claim if result is some(puzzle) { continues(puzzle.shown + [puzzle.answer], terms, rule) }

@@ -1,4 +1,5 @@
 import random
+import ./drafting
 import ./grading { Family }
 
 fn verdict_for(terms: [Term], answer: Term) -> Verdict {
