@@ -3,55 +3,64 @@ import markup
 import ./arcs { arcs }
 import ./booklet { Booklet }
 import ./diagram { Cell, diagram }
+import ./exercise { Exercise, Explanation, exercises_in }
 import ./marks { Part }
 import ./paper { Block, Heading, Scale }
-import ./puzzle { Puzzle }
 import ./surprise { Surprise }
 import ./wording
 
 const sheet_pitch = 64
 
 pub fn pages(booklet: Booklet, part: Part) -> List<Text> {
-  footer = marks.footer(booklet.request)
-  wants_two = booklet.request.wants_two
-  var blocks = List<Block>()
   match part {
-    :puzzles => {
-      for at, puzzle in booklet.puzzles { blocks.push(question(at + 1, puzzle, wants_two)) }
-      heading = Heading {
-        title: wording.title,
-        subtitle: wording.instructions(wants_two),
-        footer,
-        blanks: ["Name", "Date"],
-      }
-
-      paper.pages(heading, blocks)
-    }
-    :key => {
-      for at, puzzle in booklet.puzzles { blocks.push(solution(at + 1, puzzle, wants_two)) }
-      paper.pages(
-        Heading { title: "{wording.title}: Key", subtitle: wording.key_introduction, footer },
-        blocks,
-      )
-    }
-    :bonus => {
-      heading = Heading { title: wording.bonus_title, subtitle: wording.bonus_introduction, footer }
-      sources =
-        paper.pages(heading, booklet.surprises.map(found => broken_pattern(found, :compact)))
-      if sources.size <= 1 { return sources }
-      paper.pages(heading, booklet.surprises.map(found => broken_pattern(found, :tight)))
-    }
+    :puzzles => sheet_pages(booklet)
+    :key => key_pages(booklet)
+    :bonus => bonus_pages(booklet)
   }
 }
 
-fn question(number: Int, puzzle: Puzzle, wants_two: Bool) -> Block {
+fn sheet_pages(booklet: Booklet) -> List<Text> {
+  heading = Heading {
+    title: wording.title,
+    subtitle: wording.instructions(booklet.request.wants_two),
+    footer: marks.footer(booklet.request),
+    blanks: ["Name", "Date"],
+  }
+
+  paper.pages(heading, exercises_in(booklet).map(exercise => question(exercise)))
+}
+
+fn key_pages(booklet: Booklet) -> List<Text> {
+  heading = Heading {
+    title: "{wording.title}: Key",
+    subtitle: wording.key_introduction,
+    footer: marks.footer(booklet.request),
+  }
+
+  paper.pages(heading, exercises_in(booklet).map(exercise => solution(exercise)))
+}
+
+fn bonus_pages(booklet: Booklet) -> List<Text> {
+  heading = Heading {
+    title: wording.bonus_title,
+    subtitle: wording.bonus_introduction,
+    footer: marks.footer(booklet.request),
+  }
+
+  sources = paper.pages(heading, booklet.surprises.map(found => broken_pattern(found, :compact)))
+  if sources.size <= 1 { return sources }
+  paper.pages(heading, booklet.surprises.map(found => broken_pattern(found, :tight)))
+}
+
+fn question(exercise: Exercise) -> Block {
+  Exercise { number, puzzle, answers } = exercise
   first = paper.first_tile
   var tiles = List<Html>()
   for at, term in puzzle.shown {
     tiles.push(paper.tile(first + at * sheet_pitch, 6, "{term}", :given))
   }
 
-  for blank in 0..puzzle.answers(wants_two).size {
+  for blank in 0..answers.size {
     tiles.push(paper.tile(first + (puzzle.shown.size + blank) * sheet_pitch, 6, "", :blank))
   }
 
@@ -65,18 +74,19 @@ fn question(number: Int, puzzle: Puzzle, wants_two: Bool) -> Block {
   }
 }
 
-fn solution(number: Int, puzzle: Puzzle, wants_two: Bool) -> Block {
-  answers = puzzle.answers(wants_two)
+fn solution(exercise: Exercise) -> Block {
+  Exercise { number, puzzle, answers } = exercise
+  Explanation { rule, also_accept, ruled_out } = exercise.explanation()
   var cells = puzzle.shown.map(term => Cell { number: term, style: :given })
   for answer in answers { cells.push(Cell { number: answer, style: :answer }) }
   var blocks: List<Block> = [
     Block { height: 0, drawing: paper.badge(number, puzzle.grade(), 0) },
-    paper.sentence(wording.describe(puzzle.rule)),
+    paper.sentence(rule),
   ]
 
-  if wording.describe_primes(puzzle, wants_two) is some(line) { blocks.push(paper.sentence(line)) }
+  if also_accept is some(line) { blocks.push(paper.sentence(line)) }
   blocks.push(diagram(cells, arcs(puzzle.rule, puzzle.shown + answers)))
-  if wording.describe_rival(puzzle) is some(line) { blocks.push(paper.small_print(line)) }
+  if ruled_out is some(line) { blocks.push(paper.small_print(line)) }
   paper.stack(blocks)
 }
 

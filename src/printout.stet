@@ -1,15 +1,27 @@
 // The booklet as plain text.
 import ./booklet { Booklet }
+import ./exercise { Exercise, Explanation, exercises_in }
 import ./marks
-import ./puzzle { Puzzle }
 import ./surprise { Surprise }
-import ./wording { describe, list_terms }
+import ./wording { list_terms }
+
+// This is the width of "999. ". Labels are wider from puzzle 1000 on.
+const label_width = 5
+
+// The answers' column has room for "9999" or "9999, 9999", and two spaces. With one answer,
+// "Ruled out" doesn't move over for a wider label, so from puzzle 1000 on it's short of the rule.
+table KeyLayout | answers_width: Size | is_rival_indent_fixed: Bool {
+  one_answer    | 6                   | true
+  two_answers   | 12                  | false
+}
 
 pub fn text(booklet: Booklet) -> Text {
   wants_two = booklet.request.wants_two
+  layout: KeyLayout = if wants_two { :two_answers } else { :one_answer }
+  exercises = exercises_in(booklet)
   sections = [
-    "{wording.title.upper_ascii()}\n{wording.instructions(wants_two)}\n\n{questions(booklet.puzzles, wants_two)}",
-    "KEY\n\n{key(booklet.puzzles, wants_two)}",
+    "{wording.title.upper_ascii()}\n{wording.instructions(wants_two)}\n\n{questions(exercises)}",
+    "KEY\n\n{key(exercises, layout)}",
     "BONUS: {wording.bonus_title.upper_ascii()}\n{wording.bonus_introduction}\n\n{bonus(booklet.surprises)}",
     "{marks.footer(booklet.request)}\n",
   ]
@@ -17,32 +29,38 @@ pub fn text(booklet: Booklet) -> Text {
   sections.join("\n")
 }
 
-fn questions(puzzles: [Puzzle], wants_two: Bool) -> Text {
+fn questions(exercises: [Exercise]) -> Text {
   var out = ""
-  for at, puzzle in puzzles {
-    blanks = ", __".repeat(puzzle.answers(wants_two).size)
-    out.add("{label(at)}{puzzle.grade().name.pad_end(8)}{list_terms(puzzle.shown)}{blanks}\n")
+  for exercise in exercises {
+    grade = exercise.puzzle.grade().name.pad_end(8)
+    blanks = ", __".repeat(exercise.answers.size)
+    out.add("{label(exercise)}{grade}{list_terms(exercise.puzzle.shown)}{blanks}\n")
   }
 
   out
 }
 
-fn key(puzzles: [Puzzle], wants_two: Bool) -> Text {
-  column = if wants_two { 12 } else { 6 }
+fn key(exercises: [Exercise], layout: KeyLayout) -> Text {
   var out = ""
-  for at, puzzle in puzzles {
-    lead = "{label(at)}{list_terms(puzzle.answers(wants_two)).pad_end(column)}"
-    out.add("{lead}{describe(puzzle.rule)}\n")
-    if wording.describe_primes(puzzle, wants_two) is some(line) {
-      out.add("{" ".repeat(lead.size)}{line}\n")
+  for exercise in exercises {
+    Explanation { rule, also_accept, ruled_out } = exercise.explanation()
+    lead = "{label(exercise)}{list_terms(exercise.answers).pad_end(layout.answers_width)}"
+    rival_indent = if layout.is_rival_indent_fixed {
+      label_width + layout.answers_width
+    } else {
+      lead.size
     }
 
-    // Labels are wider from puzzle 1000 on, which this line allows for only with --two.
-    indent = if wants_two { lead.size } else { 11 }
-    if wording.describe_rival(puzzle) is some(line) { out.add("{" ".repeat(indent)}{line}\n") }
+    out.add("{lead}{rule}\n")
+    add_note(edit out, also_accept, indent: lead.size)
+    add_note(edit out, ruled_out, indent: rival_indent)
   }
 
   out
+}
+
+fn add_note(edit out: Text, note: Text?, indent: Size) {
+  if note is some(line) { out.add("{" ".repeat(indent)}{line}\n") }
 }
 
 fn bonus(surprises: [Surprise]) -> Text {
@@ -55,4 +73,4 @@ fn bonus(surprises: [Surprise]) -> Text {
   out
 }
 
-fn label(at: Size) -> Text { "{at + 1}. ".pad_start(5) }
+fn label(exercise: Exercise) -> Text { "{exercise.number}. ".pad_start(label_width) }

@@ -3,6 +3,7 @@ import ./grading { Grade }
 import ./reader { split_numbers }
 import ./rivals
 import ./samples { SmallCount, fingerprint }
+import ./wording { describe }
 
 // Returns a line's number, what's in its first column, and the rest.
 fn columns(line: Str) -> (Int?, Str, Str) {

@@ -34,7 +34,7 @@ fn entry(question: Question, verdict: Verdict) -> Text {
 
   if advice(question, verdict) is some(line) { out.add("  {line}\n") }
   if verdict is :fair(puzzle) | :repaired(puzzle)
-      and wording.describe_primes(puzzle, wants_two: false) is some(line) {
+      and wording.describe_primes(puzzle.shown, [puzzle.answer]) is some(line) {
     out.add("  {line}\n")
   }
 

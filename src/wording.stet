@@ -34,8 +34,8 @@ pub fn describe(rule: Rule) -> Text {
 }
 
 // Says what to accept from a pupil who sees the primes, if that isn't in the key already.
-pub fn describe_primes(puzzle: Puzzle, wants_two: Bool) -> Text? {
-  accepted = try primes.also_accepted(puzzle.shown, puzzle.answers(wants_two))
+pub fn describe_primes(shown: [Term], answers: [Term]) -> Text? {
+  accepted = try primes.also_accepted(shown, answers)
   "Also accept {list_terms(accepted)}: These are the primes, in order."
 }
 
