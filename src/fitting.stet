@@ -5,12 +5,15 @@ import ./grading { defining_terms }
 // It takes this many terms to define the catalog's longest rule. Endless rules fit any fewer.
 pub const opening_size = 5
 
-// Whether only finitely many rules can fit.
-pub fn can_fit(terms: [Term]) -> Bool { terms.size >= opening_size and can_solve(terms) }
+// Whether there are enough terms to define even the longest rule, so that only finitely many fit.
+// A puzzle needs this.
+pub fn can_define_every_rule(terms: [Term]) -> Bool {
+  terms.size >= opening_size and can_define_some_rules(terms)
+}
 
-// Whether these terms define some rules, and only finitely many. Three equal terms, such as
-// 5, 5, 5, fit a multiply-then-add rule for every factor.
-pub fn can_solve(terms: [Term]) -> Bool {
+// Whether these terms define the shorter rules, and only finitely many. A tutor's question needs
+// only this. Three equal terms, such as 5, 5, 5, fit a multiply-then-add rule for every factor.
+pub fn can_define_some_rules(terms: [Term]) -> Bool {
   terms.size >= 3 and not (terms[0] == terms[1] == terms[2])
 }
 
@@ -25,7 +28,7 @@ spec fn qualifies(rule: Rule, terms: [Term]) -> Bool { fits(rule, terms, terms_t
 // Solves each kind of rule for its numbers, from the first few terms. A division may leave a
 // remainder and later terms may disagree, so ask `agreement` how far each of these really fits.
 pub fn candidates(terms: [Term]) -> List<Rule> {
-  require can_solve(terms)
+  require can_define_some_rules(terms)
 
   // No rule that fits the opening is missed, however large its numbers are.
   claim every rule: Rule {
@@ -58,7 +61,7 @@ pub fn agreement(rule: Rule, terms: [Term]) -> Size {
 fn moves(from: Term, to: Term) -> [Move; 2] { [:plus(to - from), :times(to / from)] }
 
 fn one_move_rules(terms: [Term]) -> List<Rule> {
-  require can_solve(terms)
+  require can_define_some_rules(terms)
   claim every rule: Rule {
     if rule is :repeat(_) | :growing_factor(_) | :multiply_add(_, _) and qualifies(rule, terms) {
       result.has(rule)
@@ -96,7 +99,7 @@ fn multiply_add_through(a: Term, b: Term, c: Term) -> Rule {
 }
 
 fn two_move_rules(terms: [Term]) -> List<Rule> {
-  require can_solve(terms)
+  require can_define_some_rules(terms)
   claim every rule: Rule {
     if rule is :alternate(_, _) | :strands(_, _) and qualifies(rule, terms) { result.has(rule) }
   }
@@ -115,7 +118,7 @@ fn two_move_rules(terms: [Term]) -> List<Rule> {
 }
 
 fn difference_rules(terms: [Term]) -> List<Rule> {
-  require can_solve(terms)
+  require can_define_some_rules(terms)
   claim every rule: Rule {
     if rule is :differences(_, _) and qualifies(rule, terms) { result.has(rule) }
   }
@@ -134,7 +137,7 @@ fn difference_rule(terms: [Term], depth: Depth) -> Rule {
 }
 
 fn sum_rules(terms: [Term]) -> List<Rule> {
-  require can_solve(terms)
+  require can_define_some_rules(terms)
   claim result.has(:sum_of_three)
   claim every rule: Rule {
     if rule is :sum_of_two(_) | :sum_of_three | :weighted_sum(_, _) and qualifies(rule, terms) {

@@ -31,12 +31,14 @@ test "a rival's numbers may be large or negative" {
 }
 
 test "an opening that's too short or too flat can't be fitted" {
-  expect not can_fit([]) and not can_fit([1, 2, 3, 4]) and not can_fit([5, 5, 5, 6, 7])
-  expect can_fit([1, 1, 2, 3, 5])
+  expect not can_define_every_rule([])
+    and not can_define_every_rule([1, 2, 3, 4])
+    and not can_define_every_rule([5, 5, 5, 6, 7])
+  expect can_define_every_rule([1, 1, 2, 3, 5])
 }
 
 test "any opening fits a rule of fourth differences" (terms: [Term; 5]) {
-  if can_fit(terms) {
+  if can_define_every_rule(terms) {
     expect fitting(terms).any(rule => rule is :differences(4, _))
   }
 }

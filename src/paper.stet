@@ -26,8 +26,8 @@ pub const rule_line = "#d5dae1"
 // A block is drawn from its own top left corner, and is never split between pages.
 pub data Block { height: Int, drawing: Html }
 
-// Each of the `blanks` labels a line for the pupil to write on. There's room for two.
-pub data Heading { title: Text, subtitle: Text, footer: Text, blanks: List<Text> = [] }
+// Each of the `write_in_labels`, such as "Name", gets a line to write on. There's room for two.
+pub data Heading { title: Text, subtitle: Text, footer: Text, write_in_labels: List<Text> = [] }
 
 // The bonus page has two drawings for each pattern, so it's set smaller to stay on one page.
 pub table Scale | line_height: Int | words_font: Int | tile_height: Int | tile_font: Int {
@@ -72,7 +72,7 @@ fn page(heading: Heading, body: [Html], page_number: Str) -> Html {
     <rect width='{page_width}' height='{page_height}' fill='#ffffff'/>
     <text x='{margin}' y='74' font-family='Georgia, serif' font-size='30' font-weight='bold'>{heading.title}</text>
     <text x='{margin}' y='98' font-size='14' fill='{gray}'>{heading.subtitle}</text>
-    {blank_lines(heading.blanks)}<line x1='{margin}' y1='112' x2='{right}' y2='112' stroke='{ink}' stroke-width='2'/>
+    {write_in_lines(heading.write_in_labels)}<line x1='{margin}' y1='112' x2='{right}' y2='112' stroke='{ink}' stroke-width='2'/>
     {body}{footer_line(heading.footer, foot)}
     <text x='{right}' y='{foot}' font-size='10' fill='{gray}' text-anchor='end'>{page_number}</text>
     </svg>
@@ -92,7 +92,7 @@ fn footer_line(text: Str, y: Int) -> Html {
 }
 
 // These go beside the title, and so take no room from the body.
-fn blank_lines(labels: [Text]) -> List<Html> {
+fn write_in_lines(labels: [Text]) -> List<Html> {
   var lines = List<Html>()
   for at, label in labels {
     y = 68 + 30 * at

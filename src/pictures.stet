@@ -24,7 +24,7 @@ fn sheet_pages(booklet: Booklet) -> List<Text> {
     title: wording.title,
     subtitle: wording.instructions(booklet.request.wants_two),
     footer: marks.footer(booklet.request),
-    blanks: ["Name", "Date"],
+    write_in_labels: ["Name", "Date"],
   }
 
   paper.pages(heading, exercises_in(booklet).map(exercise => question(exercise)))

@@ -11,7 +11,7 @@ import ./samples { SmallCount, own_in }
 import ./tracing
 import ./svg { Element, Plate }
 import ./fitting
-import ./answers
+import ./defensible
 import ./verdict
 
 test "twelve puzzles fit on a sheet" {
@@ -326,8 +326,8 @@ test "whichever listed answer the tutor gives, its repair is drawn right" (
   is_large: Bool,
 ) {
   terms: List<Term> = nudges[..each(3..=5)].map(nudge => nudge + if is_large { 5_000 } else { 0 })
-  if not fitting.can_solve(terms) { return }
-  for listed in answers.answers_to(terms) {
+  if not fitting.can_define_some_rules(terms) { return }
+  for listed in defensible.defensible_answers(terms) {
     answer = Term.of(listed.number) else continue
     :repaired(puzzle) = verdict.verdict_on(Question { line: 1, terms, answer }) else continue
     for wants_two in [false, true] {

@@ -1,6 +1,6 @@
 // A puzzle with just one answer. Only this module can make one.
 import ./catalog { Rule, Term, expected, fits }
-import ./fitting { agreement, can_fit, candidates, opening_size }
+import ./fitting { agreement, can_define_every_rule, candidates, opening_size }
 import ./grading { Grade, defining_terms, family, has_same_form, is_confirmed, rank }
 
 // A puzzle's terms and its blanks have to fit across a page.
@@ -99,7 +99,7 @@ fn fair_rule(shown: [Term], answer: Term) -> Rule? {
     every rule: Rule { not is_fair(shown, answer, rule) }
   }
 
-  if not can_fit(shown) { return none }
+  if not can_define_every_rule(shown) { return none }
   rules = fitting_rules(shown)
   if rules.any(rule => rule.predict(shown, shown.size) != answer) { return none }
   simplest = try rules.min_by(rule => rank(rule))
@@ -107,7 +107,7 @@ fn fair_rule(shown: [Term], answer: Term) -> Rule? {
 }
 
 fn fitting_rules(shown: [Term]) -> List<Rule> {
-  require can_fit(shown)
+  require can_define_every_rule(shown)
   claim every rule: Rule { result.has(rule) == fits(rule, shown, shown.size) }
 
   candidates(shown).filter(rule => agreement(rule, shown) == shown.size)

@@ -1,5 +1,5 @@
 // What --check says about the tutor's questions.
-import ./answers { answers_to }
+import ./defensible { defensible_answers }
 import ./catalog { Rule }
 import ./puzzle { is_fair }
 import ./questions { Question }
@@ -28,7 +28,7 @@ spec fn is_fair_as_written(question: Question) -> Bool {
 fn entry(question: Question, verdict: Verdict) -> Text {
   finding = if verdict is :fair(puzzle) { "fair ({puzzle.grade().name})" } else { "not fair" }
   var out = "Line {question.line}: {equation(question.terms, question.answer)} is {finding}.\n"
-  for answer in answers_to(question.terms) {
+  for answer in defensible_answers(question.terms) {
     out.add("  {wording.number(answer.number)}: {describe(answer.rule)}\n")
   }
 

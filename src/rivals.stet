@@ -1,6 +1,6 @@
 // Rules that fit a sequence for a while, and then disagree with it.
 import ./catalog { Rule, Term, expected, fits }
-import ./fitting { agreement, can_fit, candidates, terms_to_qualify }
+import ./fitting { agreement, can_define_every_rule, candidates, terms_to_qualify }
 import ./grading { defining_terms, rank }
 
 // The rule fits the first `agreed` terms, and then gives `predicted`.
@@ -50,7 +50,7 @@ pub fn Rival.of(rule: Rule, terms: [Term]) -> Rival? {
 }
 
 pub fn rivals_of(terms: [Term]) -> List<Rival> {
-  require can_fit(terms)
+  require can_define_every_rule(terms)
   claim every rival: Rival { result.has(rival) == is_rival(rival, terms) }
 
   candidates(terms).filter_map(rule => Rival.of(rule, terms))
@@ -58,7 +58,7 @@ pub fn rivals_of(terms: [Term]) -> List<Rival> {
 
 // Returns the last rival to drop out, or the simplest of those that drop out together.
 pub fn closest_rival(terms: [Term]) -> Rival? {
-  require can_fit(terms)
+  require can_define_every_rule(terms)
   claim result is some(rival) and is_closest(rival, terms)
 
   prove is_rival(early_rival(terms), terms)
@@ -67,7 +67,7 @@ pub fn closest_rival(terms: [Term]) -> Rival? {
 
 // Returns the closest of the rivals that a pupil might try, if there are any.
 pub fn tempting_rival(terms: [Term]) -> Rival? {
-  require can_fit(terms)
+  require can_define_every_rule(terms)
   claim if result is some(rival) { is_tempting(rival, terms) }
   claim every other: Rival {
     if is_tempting(other, terms) { result is some(rival) and is_as_close(rival, other) }
@@ -83,7 +83,7 @@ fn closest_of(rivals: [Rival]) -> Rival? {
 // There's always a rival. Adding a number is one unless the first four terms rise or fall evenly,
 // and then a sum of two terms and a number fits just three.
 spec fn early_rival(terms: [Term]) -> Rival {
-  require can_fit(terms)
+  require can_define_every_rule(terms)
 
   step = terms[1] - terms[0]
   if terms[2] != terms[1] + step {

@@ -1,7 +1,7 @@
 // Inputs and small helpers that several modules' tests share.
 import codec
 import sha256
-import ./answers { answers_to }
+import ./defensible { defensible_answers }
 import ./catalog { Term }
 import ./own { Own }
 import ./puzzle { Puzzle }
@@ -24,7 +24,7 @@ pub fn prime_questions() -> List<Question> {
   for size in 3..=9 {
     for start in 0..=primes.size - size {
       terms = primes[start..start + size]
-      for answer in answers_to(terms).filter_map(listed => Term.of(listed.number)) {
+      for answer in defensible_answers(terms).filter_map(listed => Term.of(listed.number)) {
         found.push(Question { line: found.size + 1, terms, answer })
       }
     }

@@ -1,6 +1,6 @@
 // Patterns that hold for long enough to be trusted, and then break.
 import ./catalog { Term, fits }
-import ./fitting { can_fit }
+import ./fitting { can_define_every_rule }
 import ./grading { defining_terms, is_confirmed, rank }
 import ./puzzle { Puzzle, longest_sequence }
 import ./rivals { Rival, breaks_at, closest_rival, is_closest, rivals_of }
@@ -45,7 +45,7 @@ fn surprises_in(sequence: [Term]) -> List<Surprise> {
 }
 
 fn long_rivals(sequence: [Term]) -> List<Rival> {
-  if not can_fit(sequence) { return [] }
+  if not can_define_every_rule(sequence) { return [] }
   rivals_of(sequence).filter(rival => rival.agreed >= long_agreement)
 }
 

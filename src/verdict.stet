@@ -1,5 +1,5 @@
 // Decides whether one of the tutor's questions is fair, and repairs it if it isn't.
-import ./answers { answers_to, gives, is_defined_by, is_simplest_for }
+import ./defensible { defensible_answers, gives, is_defined_by, is_simplest_for }
 import ./catalog { Rule, Term, expected, fits }
 import ./puzzle { Puzzle, is_fair, longest_sequence }
 import ./questions { Question }
@@ -48,7 +48,7 @@ pub fn verdict_on(question: Question) -> Verdict {
 
   Question { terms, answer, .. } = question
   if Puzzle.of(terms + [answer], fewest_shown: terms.size) is some(puzzle) { return :fair(puzzle) }
-  answers = answers_to(terms)
+  answers = defensible_answers(terms)
   listed = answers.first_where(found => found.number == answer) else return :no_rule
   if repair(terms, listed.rule) is some(puzzle) { :repaired(puzzle) } else { :beyond_repair }
 }

@@ -48,7 +48,7 @@ test "a made puzzle is fair, and it's the repair of itself with a term left out"
   expect verdict_for(made.shown, made.answer) == :fair(made)
 
   last = made.shown.size - 1
-  listed = answers_to(made.shown[..last])
+  listed = defensible_answers(made.shown[..last])
   if listed.any(answer => answer.rule == made.rule) {
     expect verdict_for(made.shown[..last], made.shown[last]) == :repaired(made)
   }

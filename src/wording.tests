@@ -1,4 +1,4 @@
-import ./fitting { can_fit, candidates }
+import ./fitting { can_define_every_rule, candidates }
 import ./grading { Family }
 import ./reader { Kind }
 
@@ -43,7 +43,7 @@ fn check_catalog_row(rule: Rule, kind: Kind) {
 }
 
 test "a reader who follows any rule's sentence gets that rule's terms" (terms: [Term; 7]) {
-  if can_fit(terms) { check_sentences(terms) }
+  if can_define_every_rule(terms) { check_sentences(terms) }
 }
 
 test "sentences are right for small numbers, where 0, 1 and 2 have words of their own" {
@@ -51,7 +51,7 @@ test "sentences are right for small numbers, where 0, 1 and 2 have words of thei
     for b in 1..=4 {
       for c in 1..=9 {
         terms: [Term; 7] = [a, b, c, 4, 5, 6, 8]
-        if can_fit(terms) { check_sentences(terms) }
+        if can_define_every_rule(terms) { check_sentences(terms) }
       }
     }
   }

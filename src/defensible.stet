@@ -1,9 +1,10 @@
-// The answers that the catalog gives to a question, which may be too short to be fair.
+// The answers that a pupil could defend by a rule in the catalog. A question that's too short to be
+// fair may have several.
 import ./catalog { Move, Rule, Term, expected, fits }
-import ./fitting { agreement, can_solve, candidates }
+import ./fitting { agreement, can_define_some_rules, candidates }
 import ./grading { defining_terms, rank }
 
-pub data Answer { number: Int, rule: Rule }
+pub data DefensibleAnswer { number: Int, rule: Rule }
 
 // Whether the rule fits the terms, and needs no more than those to define it.
 pub spec fn is_defined_by(rule: Rule, terms: [Term]) -> Bool {
@@ -22,8 +23,8 @@ pub spec fn is_simplest_for(rule: Rule, terms: [Term], number: Int) -> Bool {
 }
 
 // Returns each different answer once, with the simplest rule that gives it, simplest first.
-pub fn answers_to(terms: [Term]) -> List<Answer> {
-  require can_solve(terms)
+pub fn defensible_answers(terms: [Term]) -> List<DefensibleAnswer> {
+  require can_define_some_rules(terms)
   claim every answer in result { is_simplest_for(answer.rule, terms, answer.number) }
   claim every rule: Rule {
     if is_defined_by(rule, terms) {
@@ -37,7 +38,7 @@ pub fn answers_to(terms: [Term]) -> List<Answer> {
   }
 
   rules = defined_rules(terms)
-  var answers = List<Answer>()
+  var answers = List<DefensibleAnswer>()
   for done, rule in rules {
     invariant every answer in answers { is_simplest_for(answer.rule, terms, answer.number) }
     invariant every at in 0..done {
@@ -49,14 +50,16 @@ pub fn answers_to(terms: [Term]) -> List<Answer> {
     }
 
     number = rule.predict(terms, terms.size)
-    if not answers.any(answer => answer.number == number) { answers.push(Answer { number, rule }) }
+    if not answers.any(answer => answer.number == number) {
+      answers.push(DefensibleAnswer { number, rule })
+    }
   }
 
   answers
 }
 
 fn defined_rules(terms: [Term]) -> List<Rule> {
-  require can_solve(terms)
+  require can_define_some_rules(terms)
   claim every rule: Rule { result.has(rule) == is_defined_by(rule, terms) }
   claim every at in 0..result.size, earlier in 0..at {
     listing_order(result[earlier]) <= listing_order(result[at])
