@@ -228,34 +228,38 @@ fn choose_surprises(edit used: Used, edit rng: Rng) -> List<Surprise> {
     found => (found.puzzle.shown.any(term => term > small_term), -found.confirmations())
   )
 
-  // The seed's usual patterns get the first places, so that a replacement can't push one out.
-  var nothing_used = Used {}
-  usual = fill_page([], saved, edit nothing_used)
-  fill_page(usual, saved, edit used)
+  // `usual` is the page that this seed has when the tutor has no puzzles. Those of its patterns
+  // that don't clash with theirs go on first, so that a replacement for another can't push one out.
+  var usual = List<Surprise>(), nothing_used = Used {}, page = List<Surprise>()
+  fill_page(edit usual, saved, edit nothing_used)
+  add_patterns(edit page, usual, most_alike: surprises_per_page, edit used)
+  fill_page(edit page, saved, edit used)
+  page
 }
 
-// No two have the same kind of pattern, and at most two have the same kind of real rule, if that
-// fills the page.
-fn fill_page(usual: [Surprise], saved: [Surprise], edit used: Used) -> List<Surprise> {
-  claim is_varied(result)
+// At most two patterns have the same kind of real rule, unless that leaves the page short.
+fn fill_page(edit page: List<Surprise>, offered: [Surprise], edit used: Used) {
+  proved require is_varied(page)
+  claim is_varied(page)
 
-  var chosen = List<Surprise>()
-  for (offered, most_alike) in [
-    (usual, surprises_per_page),
-    (saved, 2),
-    (saved, surprises_per_page),
-  ] {
-    for found in offered {
-      if chosen.size == surprises_per_page { return chosen }
-      same_pattern = chosen.count(other => is_same_family(other.pattern.rule, found.pattern.rule))
-      same_rule = chosen.count(other => is_same_family(other.puzzle.rule, found.puzzle.rule))
-      if same_pattern == 0 and same_rule < most_alike and used.add_if_new(found.puzzle.shown) {
-        chosen.push(found)
-      }
+  add_patterns(edit page, offered, most_alike: 2, edit used)
+  add_patterns(edit page, offered, most_alike: surprises_per_page, edit used)
+}
+
+// Adds those that suit, in order, until the page is full. Each has to be a new kind of pattern, and
+// no more than `most_alike` may have the same kind of real rule.
+fn add_patterns(edit page: List<Surprise>, offered: [Surprise], most_alike: Size, edit used: Used) {
+  proved require is_varied(page)
+  claim is_varied(page)
+
+  for found in offered {
+    if page.size == surprises_per_page { return }
+    same_pattern = page.count(other => is_same_family(other.pattern.rule, found.pattern.rule))
+    same_rule = page.count(other => is_same_family(other.puzzle.rule, found.puzzle.rule))
+    if same_pattern == 0 and same_rule < most_alike and used.add_if_new(found.puzzle.shown) {
+      page.push(found)
     }
   }
-
-  chosen
 }
 
 fn is_same_family(a: Rule, b: Rule) -> Bool { grading.family(a) == grading.family(b) }

@@ -30,12 +30,8 @@ spec fn qualifies(rule: Rule, terms: [Term]) -> Bool { fits(rule, terms, terms_t
 pub fn candidates(terms: [Term]) -> List<Rule> {
   require can_define_some_rules(terms)
 
-  // No rule that fits the opening is missed, however large its numbers are.
-  claim every rule: Rule {
-    if fits(rule, terms, opening_size) { result.has(rule) }
-  }
-
-  // Nor is one that qualifies and then drops out within the opening.
+  // No rule that qualifies is missed, however large its numbers are. Any that fits the whole
+  // opening qualifies, and so do some that drop out within it.
   claim every rule: Rule {
     if qualifies(rule, terms) { result.has(rule) }
   }

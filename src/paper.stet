@@ -29,7 +29,8 @@ pub data Block { height: Int, drawing: Html }
 // Each of the `write_in_labels`, such as "Name", gets a line to write on. There's room for two.
 pub data Heading { title: Text, subtitle: Text, footer: Text, write_in_labels: List<Text> = [] }
 
-// The bonus page has two drawings for each pattern, so it's set smaller to stay on one page.
+// The sheet and the key are `full`. The bonus has two drawings for each pattern, so it's `compact`
+// to stay on one page, or `tight` when its drawings are too tall even for that.
 pub table Scale | line_height: Int | words_font: Int | tile_height: Int | tile_font: Int {
   full          | 24               | 14              | 32               | 17
   compact       | 15               | 12              | 20               | 14

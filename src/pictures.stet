@@ -40,6 +40,8 @@ fn key_pages(booklet: Booklet) -> List<Text> {
   paper.pages(heading, exercises_in(booklet).map(exercise => solution(exercise)))
 }
 
+// A drawing's height depends on its rule, so only laying the patterns out shows whether they fit on
+// one page. For about one seed in twelve they don't, and they're laid out again in smaller type.
 fn bonus_pages(booklet: Booklet) -> List<Text> {
   heading = Heading {
     title: wording.bonus_title,
