@@ -1,53 +1,117 @@
 # What Comes Next
 
-Makes number sequence puzzles that have just one answer. It builds a rule, fits every other rule in its catalog to the same opening, and shows more terms until no rival gives a different answer. The key draws each rule as labeled arcs, and names the last rival to drop out, of those that a pupil might try. Rivals that last a long time go on a bonus page of patterns that break, such as 1, 2, 4, 8, 16, 31. It also checks and repairs your own questions, and puts them on the sheet.
+This program makes sheets of number sequence puzzles for a tutor, with a key. Such puzzles often have two reasonable answers: after 2, 4, 8, one pupil doubles and writes 16, while another adds 2, 4 and 6 and writes 14. So the program tries every rule in its catalog on each puzzle, and shows more terms until all the rules that fit give the same answer. It can also check and repair questions that you wrote yourself.
 
-## Running it
+## Make a sheet and its key
 
-    stet release -o out/what-comes-next
+Build the program once, in this folder. That needs the Stet toolchain, and takes a few minutes.
 
-    out/what-comes-next                                # print 12 new puzzles, the key and the bonus
-    out/what-comes-next --seed 7 --count 6 --grade hard
-    out/what-comes-next --seed 7 --out tmp/week-1      # save A4 pages of SVG
-    out/what-comes-next --seed 7 --two                 # ask for the next two numbers
-    out/what-comes-next --check mine.txt               # are my questions fair?
-    out/what-comes-next --own mine.txt --count 4       # a booklet of mine, and 4 more
+    $ stet release -o out/what-comes-next
 
-`--out` saves puzzles-1.svg, key-1.svg, bonus-1.svg and any further pages, and prints their names. It replaces a booklet that's already in that folder, and removes that one's extra pages. It leaves all other files alone, and saves nothing if one of them has a name that a page needs. Every page ends with the options that make it again.
+Then ask it for three puzzles. It prints a booklet, which is the sheet, the key, and a bonus page of patterns that break.
 
-**Saving replaces a page that you edited in place, with no warning.** To keep your edits, rename the page first, as in key-2027.svg, or save in another folder.
+    $ out/what-comes-next --seed 1 --count 3
+    WHAT COMES NEXT
+    Write the next number, and the rule that you used.
 
-It exits with 1 if it can't find that many different puzzles (there are about 1,800 easy ones, and more of the others), 2 for an option that's wrong or given twice, 3 if it can't write, and 141 if what's reading its output stops early.
+      1. easy    5, 15, 45, 135, 405, 1215, __
+      2. medium  2, 9, 23, 51, 107, 219, __
+      3. hard    2, 7, 18, 37, 66, 107, __
 
-## The next two numbers
+    KEY
 
-`--two` makes the same puzzles and bonus page, and gives each puzzle a second blank, whether it's made or yours. The key has both numbers. A puzzle keeps its single blank, with no message, if:
-- it already shows nine terms,
-- the second number would be outside 1 to 9999, or
-- the second number would have two answers. After 5, 8, 13, 21, 34, every rule that fits gives 55, but then one gives 89 and another 88. That happens to about one made puzzle in 600.
+      1. 3645  Each time, multiply by 3.
+               Ruled out: “Two strands take turns. In the first, multiply by 9. In the second, add 120.” Term 6 would be 255.
+      2. 443   Each time, multiply by 2, then add 5.
+      3. 162   The second differences go up by 2 each time.
+
+    BONUS: PATTERNS THAT BREAK
+    Each of these keeps to a simple rule for long enough to fool you.
+
+      5, 8, 13, 21, 34, 55, 88
+         It looks like this: Add up the last two terms.
+         That works for 6 terms. But the next is 88, not 89!
+         The real rule: The third differences go up by 1 each time.
+      1, 2, 4, 8, 16, 31, 57
+         It looks like this: Each time, multiply by 2.
+         That works for 5 terms. But the next is 31, not 32!
+         The real rule: The third differences go up by 1 each time.
+      10, 20, 30, 40, 50, 80, 70, 160
+         It looks like this: Each time, add 10.
+         That works for 5 terms. But the next is 80, not 60!
+         The real rule: Two strands take turns. In the first, add 20. In the second, multiply by 2.
+      2, 3, 6, 11, 18, 19, 54, 27
+         It looks like this: The differences go up by 2 each time.
+         That works for 5 terms. But the next is 19, not 27!
+         The real rule: Two strands take turns. In the first, multiply by 3. In the second, add 8.
+
+    Made with --seed 1 --count 3
+
+"Ruled out" names a wrong rule that a pupil might try, and says where it fails. The last line is the footer, and its options make the same booklet again, so you can always get a lost key back.
+
+To hand the sheet out, save the booklet as A4 pages of SVG, which you can open and print in a web browser. The saved key draws each rule as labeled arcs between the terms.
+
+    $ out/what-comes-next --seed 1 --count 3 --out tmp/week-1
+    puzzles-1.svg
+    key-1.svg
+    bonus-1.svg
+
+**Saving replaces the booklet that's already in that folder, with no warning, even a page that you edited in place.** It removes that booklet's extra pages too. To keep a page, rename it first, as in key-2027.svg, or save in another folder. All other files are left alone, and nothing is saved if one of them has a name that a page needs.
+
+## Options
+
+| Option | What it does |
+|-|-|
+| `--seed N` | It chooses the puzzles. Without it, the program picks a seed and puts it in the footer. |
+| `--count N`, `-n N` | It makes this many puzzles, in place of 12. There are about 1,800 easy ones, and more of the others. |
+| `--grade NAME` | It makes only `easy`, `medium` or `hard` puzzles. Without it, they're shared evenly among the grades, easiest first, and any left over go to the easier grades. |
+| `--two` | It asks for the next two numbers. |
+| `--out FOLDER`, `-o FOLDER` | It saves the pages and lists their names, in place of printing the text. |
+| `--own FILE` | It adds your own questions to the booklet. |
+| `--check FILE` | It says whether your own questions are fair. It takes no other option. |
+
+Every puzzle shows five to nine terms, and no two sequences in a booklet share four terms in a row.
+
+With `--two`, each puzzle gets a second blank, and the key has both numbers. A puzzle keeps its single blank, with no message, if it already shows nine terms, if the second number would be outside 1 to 9999, or if that number would have two answers. For example, after 5, 8, 13, 21, 34, every rule that fits gives 55, but then one gives 89 and another 88.
+
+The program exits with 0 when all is well, and otherwise with one of these codes.
+
+| Code | What it means |
+|-|-|
+| 1 | There aren't enough different puzzles, `--check` found an unfair question, or `--own` can't use a question. |
+| 2 | An option is wrong or was given twice, or your file is unreadable, has a bad line or has no questions. |
+| 3 | The pages or the text couldn't be written. |
+| 141 | Whatever was reading the output stopped early. |
 
 ## Your own questions
 
-Write one on each line: three to nine terms, and then your answer. Numbers run from 1 to 9999, and the first three can't all be equal. Spaces are optional, and lines that are blank or begin with `#` are skipped. A bad line, or a file that's unreadable or has no questions, exits with 2.
+Write one question on each line of a file, with three to nine terms and then your answer. The numbers run from 1 to 9999, and the first three can't all be equal. Spaces are optional, and lines that are blank or begin with `#` are skipped. These commands write such a file and check it.
 
-    # Chapter 3
-    2, 4, 8 = 16
-
-`--check FILE` takes no other option. It says whether each question is fair, and lists the answers that a pupil could defend. It repairs an unfair one by continuing the rule that gives your answer, if that makes a fair puzzle within nine terms and 1 to 9999. It exits with 0 if all are fair, and otherwise 1.
-
+    $ printf '# Chapter 3\n2, 4, 8 = 16\n' > mine.txt
+    $ out/what-comes-next --check mine.txt
     Line 2: 2, 4, 8 = 16 is not fair.
       16: Each time, multiply by 2.
       10: Take turns: add 2, then add 4.
       14: The differences go up by 2 each time.
       Ask instead: 2, 4, 8, 16, 32, 64 = 128 (easy)
 
-`--own FILE` puts your questions first within their grades, and says on standard error which lines it repaired. `--count` and `--grade` then govern only the other puzzles, and the count may be 0. Made puzzles and bonus patterns that share four terms in a row with yours are replaced. It exits with 1, and prints and saves nothing, if one of yours has no repair or two of them share four terms in a row. The footer has the file's name but not its questions, so keep the file to make that booklet again.
+A question is fair if it shows at least five terms, every rule that fits them gives your answer, and the simplest of those rules is confirmed by spare terms. The report lists the answers that a pupil could defend. It repairs an unfair question by continuing the rule that's listed for your answer, if that makes a fair puzzle within nine terms and 1 to 9999. No other rule is tried, so a question that "cannot be made fair" may still have a repair by another one.
 
-The footer's options can be typed into a shell in that file's folder. The name is quoted where it needs to be, as in `--own 'Ann'\''s week.txt'`, and one that begins with `-` gets `./` in front. A name with control characters, or bytes that aren't UTF-8, can't be typed back, since the footer shows each of those as �.
+`--own` puts your questions first within their grades, and says on standard error which lines it repaired. `--count` and `--grade` then govern only the other puzzles, and the count may be 0.
+
+    $ out/what-comes-next --own mine.txt --seed 1 --count 4 --out tmp/week-2
+    what-comes-next: line 2 isn't fair, so the booklet asks instead: 2, 4, 8, 16, 32, 64 = 128
+    puzzles-1.svg
+    key-1.svg
+    bonus-1.svg
+
+Made puzzles and bonus patterns that share four terms in a row with yours are replaced. If one of yours has no repair, or two of them share four terms in a row, no booklet is printed or saved.
+
+The footer has your file's name but not its questions, so keep the file, and type the footer's options in its folder to make that booklet again. The name is quoted where a shell needs that, as in `--own 'Ann'\''s week.txt'`, and one that begins with `-` gets `./` in front. A name with control characters, or bytes that aren't UTF-8, can't be typed back, since the footer shows each of those as �.
 
 ## The catalog
 
-The rules are listed from the simplest. A rival may use any whole numbers, however large, including negative ones. Only the weights in the weighted sum have to be positive.
+The rules are listed from the simplest, and the key gives the first one that fits. A rule is confirmed by two terms beyond those that define it, or by four where two moves or strands take turns. A rival rule may use any whole numbers, however large, including negative ones. Only the weights in the weighted sum have to be positive.
 
 | Grade | Rule | Example | Terms that define it |
 |-|-|-|-|
@@ -67,72 +131,47 @@ The rules are listed from the simplest. A rival may use any whole numbers, howev
 | hard | Weighted sum of the last two terms | 1, 2, 5, 12, 29 | 4 |
 | hard | Constant fourth differences | 1, 2, 4, 8, 16, 31 | 5 |
 
-Nothing is promised about rules outside this list, apart from the primes. If the shown terms are primes in rising order with none skipped, and the primes that follow differ from the key's answers, the key has a warning under the rule, with a prime for each blank:
+Nothing is promised about rules outside this list, such as adding the digits or multiplying by a fraction, apart from the primes. If the shown terms are primes in rising order with none skipped, and the primes that follow differ from the key's answers, the key has a warning with a prime for each blank.
 
       2. 25    Take turns: add 2, then add 4.
                Also accept 29: These are the primes, in order.
 
-`--check` ends a question's report with the same line, if it applies to a fair question or to its repair. The primes change no verdict, repair or grade. A falling run of primes, such as 23, 19, 17, 13, 11, 7, 5, gets no warning. Other rules outside the catalog, such as adding the digits or multiplying by a fraction, get no warning.
+`--check` gives the same warning for a fair question or a repair. The primes change no verdict, repair or grade. A falling run of primes, such as 23, 19, 17, 13, 11, 7, 5, gets no warning.
 
 ## What's proved
 
-For every puzzle that the program can make, suggest or take from your file:
-- Its terms and its answer are whole numbers from 1 to 9,999, and they follow the key's rule exactly.
-- Every rule in the catalog that fits the shown terms gives the same answer, whatever its numbers are.
-- At least two terms are shown beyond those that define the key's rule, or four where two moves take turns. Once the rule's operations are known, the defining terms leave no choice of its numbers.
-- No rule that fits comes earlier in the list than the key's, or has an easier grade.
-- A rival is found for the key's "Ruled out" line exactly when some rule in the catalog gets a term right beyond those that define it, and then gets a shown term wrong. It's the one that lasts longest, or the simplest of those. The place where it breaks, and the number that it gives there, are right.
+The compiler proves these statements for every input. Puzzles are drafted at random and checked as the program runs, and it's that check that is proved.
 
-For the answers to a puzzle's blanks:
-- When two are asked for, there are two exactly when the puzzle shows fewer than nine terms, the second number is from 1 to 9,999, and every rule that fits the shown terms agrees on it. Otherwise there's one.
-- The first is the puzzle's usual answer, and the second is what the key's rule gives after it.
-- A pupil who follows any rule in the catalog that fits the shown terms gets all of them.
+- **Every puzzle has one answer.** Every rule in the catalog that fits the shown terms fills every blank as the key does. The terms and answers are whole numbers from 1 to 9999, and they follow the key's rule.
+- **The key's rule and grade are fair.** The rule is the simplest that fits, no rule that fits has an easier grade, and spare terms confirm it.
+- **With `--two`, a puzzle has a second answer** in every case but the three above.
+- **The rival for "Ruled out" and each bonus pattern** hold for as many terms as stated, and then give the stated wrong number. A bonus pattern holds for at least five terms, and its real rule fits them all.
+- **A pupil who continues a rising run of primes** has written either the answers or the primes that are worked out for the warning.
+- **Your question is called fair exactly when it is,** and no answer that a pupil could defend is left off its list. A repair begins with your terms and your answer, and stops as soon as it's fair.
+- **A booklet has the puzzles that were asked for,** in the right grades and easiest first, with all of yours among them.
+- **The arcs that are worked out for a rule** have the right arithmetic, and explain every term that the rule makes.
 
-For the primes to accept, as they're worked out from a puzzle's terms and answers:
-- There are some only if the terms are a rising run of primes. They continue that run, one for each blank, and differ from the answers.
-- A pupil who correctly continues such a run has written either those primes or, if there are none, the answers.
-
-That the keys and `--check` show those primes, in the right place, is only tested. It's tried for every puzzle that is a run of primes.
-
-For each pattern on the bonus page:
-- It fits at least five terms, with as many to spare as a key's rule needs, and then gives a wrong number.
-- It's the rival that lasts longest, or the simplest of those. NOTES.md says what counts as a rival.
-- The real rule comes later in the list. It fits all the terms, is confirmed like a key's rule, and is the simplest that fits.
-
-A question is fair if it shows at least five terms, every rule that fits them gives its answer, and the simplest of those rules has the terms to spare that a key's rule needs. For each question that `--check` has read:
-- It's called fair exactly when it is, and is then kept as you wrote it. The check passes exactly when all of them are.
-- The listed answers are those of every rule that fits your terms and needs no more to define it. Each comes once, with the simplest such rule, simplest first.
-- A repair shows your terms and then your answer, and at most nine terms in all. It follows the rule that's listed for your answer, and stops as soon as the question is fair.
-- An unfair question gets no repair only if your answer isn't listed, or if its listed rule leads to no fair puzzle within the limits. No other rule is tried, so a question that "cannot be made fair" may still have a repair by another one.
-
-If `--own` accepts your file, each question becomes a fair puzzle that begins with your terms and then your answer. That it's left alone if it's fair, and otherwise gets the same repair as in `--check`, is only tested.
-
-For the arcs that are worked out from a rule and a row of numbers that follow it:
-- Each arc's arithmetic gives the number that it points to. Where several arcs make a sum, each quotes the term that it starts from, and together they add up.
-- Every number in the row that the rule makes has an arc into it.
-- Each arc starts from a number that the rule uses, and does to it just what the rule does.
-- A table of differences has every row in full, down to the constant one.
-
-That the key and the bonus page use the right rule and the whole row, including each answer and a pattern's wrong guess, is only tested.
-
-A booklet that's made has one puzzle for each of your questions, and as many more as were asked for. They run easiest first, and each shows five to nine terms. Yours begin their grades, in the file's order. The others are all of the grade that was asked for, or else shared evenly, with any left over going to the easier grades. It has at most four bonus patterns, each of a different kind.
-
-Puzzles are drafted at random, and each draft is checked as the program runs. The check is proved to miss no rival, to accept any draft that becomes fair as more of it is shown, and to stop as soon as it does. For a bonus pattern, it starts looking after the break.
-
-### Where the proofs stop
-
-- They end at numbers and rules. Turning those into sentences, labels and drawings is only tested.
-- They take the table above as given: its order, its grades and its counts of defining terms. The same goes for how many terms each rule starts from, and how many confirm it. Tests compare all of those with a separate table. The order of equally simple rules is also taken as given, and tested by examples.
-- They don't say that enough puzzles will be found, or any bonus patterns.
-- They're about runs that finish. Overflow and indexes are checked at run time, so a mistake there would stop the program, and not print a wrong number.
+The proofs take the catalog's table as given. They don't say that enough puzzles or any bonus patterns will be found. Overflow and indexes are checked as the program runs, so a mistake there would stop it, and not print a wrong number. `stet prove --list-claims` prints the exact claims.
 
 ## What's only tested
 
-- **The words.** A reader that knows only the sentences (src/reader.tests) follows each kind of rule on generated terms. It also follows every sentence of generated booklets, printed and saved, and has to reach the terms, the answers, the grade, the rival's wrong number and the bonus pattern's break.
-- **The pages.** The SVG is read back (src/svg.tests), and its numbers, badges, words and footers are compared with the booklet. Tiles have to keep apart and inside the margins. The bonus has to be one page, for 45 seeds that include the tallest found. The width of text isn't measured, and no test renders a page.
-- **The drawn arcs.** Each is traced by its coordinates to its tiles and its label, and worked out from the label's text (src/tracing.tests), in the key and on the bonus page. A sum of three is drawn as a band under its terms with one arc to the sum, and none of those may cross.
-- **`--two`:** that the sheet has a blank for each answer in the key, printed and saved, and that the puzzles and bonus patterns are the same as without it. Every byte of three booklets without it is pinned, printed and saved.
-- **The footer:** that its options make the same booklet again, for generated names of files, printed and saved. test/run.sh gives it to a real shell, with each printable ASCII character in the name.
-- **Your file and its report:** reading the lines, with or without byte-order marks, the report's words, finding two questions that share four terms in a row, and that `--own` refuses a file only for the reasons above.
-- **The choice of puzzles:** that the kinds take turns, that no two sequences share four terms in a row, that the bonus page is full and depends only on the seed, apart from patterns that give way to yours, and that the same options make the same booklet. Four booklets are pinned, so that they stay as they were first made. Which bonus patterns are preferred is checked for just one seed.
-- **The command and saving:** options, that each is refused the second time, exit codes, spellings of the folder, each file's name and contents, that other files are left alone, and that no old page stays. A sample of simulated kills, power cuts and disk failures has to mix no booklets, and running again has to mend it. Two runs at once have to take turns. test/run.sh saves 4,800 puzzles with the built program, with and without `--two`, and checks and saves a file of 6,000 questions.
+- **The words and the pages are tested,** since the proofs end at numbers and rules, and don't say that the right ones are shown. A separate reader follows each sentence as a pupil would, with its own copy of the catalog's table and its own list of primes. Saved pages are read back, and each arc is traced to its numbers and worked out. No test renders a page or measures the width of its text.
+- **Saving is tested** with other people's files in the folder, two runs at once, and a sample of simulated kills, power cuts and disk failures.
+- **The footer is tested** by running its options again, in a real shell too. Several booklets are pinned, so that old footers keep their keys.
+- **The choice of puzzles is tested.** The kinds take turns, no two sequences share four terms in a row, the bonus page is full and fits on one page, and `--two` changes no puzzle.
+- **The command is tested,** including its options, messages and exit codes, how it reads your file, and that `--own` repairs a question as `--check` does.
+
+## For a programmer
+
+SPEC.md is the owner's brief, and NOTES.md has the rules that a change has to keep. A change has to pass `stet prove --thorough` and then `stet test --thorough --scripts`.
+
+| The job | Its modules in src/ |
+|-|-|
+| Defining and fitting the rules | catalog, grading, fitting, rivals, primes |
+| Making puzzles and choosing a booklet | puzzle, drafting, surprise, overlap, booklet |
+| Checking the tutor's questions | questions, defensible, verdict, report, own |
+| Putting a booklet into words | exercise, wording, printout |
+| Drawing its pages | pictures, paper, arcs, diagram |
+| Running the command and saving | main, refusal, saving, marks |
+
+A module's tests are beside it. The tests of the whole command are in src/command/, with a file for each subject, and test/run.sh gives the built program its largest inputs. The tests' own readers are reader.tests, svg.tests and tracing.tests, and they mustn't import the code that they check.
