@@ -44,8 +44,12 @@ test "a save that's stopped or fails mixes no booklets, and running it again men
     expect run_command("--seed 1 -n 26 --out week").exit_code == 0
     request = Request { seed: 2, count: 2 }
     first = simulate(() => run_command("--seed 2 -n 2 --out week"))
-    expect has_only_pages_of(request) or has_only_pages_of(Request { seed: 1, count: 26 })
-    if first.exit_code == 0 { check_saved(request, first) }
+    if first.exit_code == 0 {
+      check_saved(request, first)
+    } else {
+      expect has_only_pages_of(request) or has_only_pages_of(Request { seed: 1, count: 26 })
+    }
+
     check_saved(request, run_command("--seed 2 -n 2 --out week"))
     expect files_in_week().size == 3
   })
