@@ -19,7 +19,9 @@ pub fn footer(request: Request) -> Text {
   "{footer_opening}{request.seed} --count {request.count}{grade}{two}{own}"
 }
 
-pub fn page_label(number: Int, total: Int) -> Text { "{label_opening(number)}{total}" }
+pub fn page_labels(total: Size) -> List<Text> {
+  List.filled_by(total, at => "{label_opening(at + 1)}{total}")
+}
 
 fn label_opening(number: Int) -> Text { "Page {number} of " }
 

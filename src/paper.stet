@@ -58,8 +58,8 @@ pub fn pages(heading: Heading, blocks: [Block]) -> List<Text> {
   }
 
   var sources = List<Text>()
-  for at, body in bodies {
-    sources.push(page(heading, body, marks.page_label(at + 1, bodies.size)).xml())
+  for at, label in marks.page_labels(bodies.size) {
+    sources.push(page(heading, bodies[at], label).xml())
   }
 
   sources

@@ -12,7 +12,9 @@ pub data InTheWay { name: Text }
 pub fn save(made: Booklet, out: system.Setting) -> List<Text> {
   var pages = Map<Text, Text>()  // Each page's source, by its file's name.
   for part in Part.all {
-    for at, source in pictures.pages(made, part) { pages[marks.file_name(part, at + 1)] = source }
+    for at, source in take pictures.pages(made, part) {
+      pages[marks.file_name(part, at + 1)] = source
+    }
   }
 
   folder = folder_path(out)
